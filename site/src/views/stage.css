@@ -1,0 +1,16 @@
+.stage {
+  position: relative;
+  width: 100%;
+  aspect-ratio: 1;
+  overflow: hidden;
+  border-radius: 10px 16px 8px 14px;
+  background: var(--limestone);
+  box-shadow: 0 3px 0 #a8946c, 0 7px 0 #776747, 0 22px 44px #000a;
+}
+
+canvas {
+  position: absolute;
+  inset: 0;
+  width: 100%;
+  height: 100%;
+}
