@@ -23,15 +23,8 @@ pub type Offset = Int where -farthest <= it <= farthest
 pub type Coordinate = Int where -reach <= it <= reach
 
 // The frame takes (x, y) to (ax + by + e, cx + dy + f).
-pub type Frame {
-  pub readonly a: Factor,
-  pub readonly b: Factor,
-  pub readonly c: Factor,
-  pub readonly d: Factor,
-  pub readonly e: Offset,
-  pub readonly f: Offset,
-}
-  claim shrinks(@a, @b, @c, @d)
+pub data Frame { a: Factor, b: Factor, c: Factor, d: Factor, e: Offset, f: Offset }
+  where shrinks(a, b, c, d)
 
 pub type Point { pub readonly x: Coordinate, pub readonly y: Coordinate }
   // The picture can't run away.
