@@ -7,3 +7,57 @@
   --font-size: 14px;
   --limestone: #e8dabb;
 }
+
+body { background: radial-gradient(ellipse at 48% 40%, #2c2620, #141210 75%) fixed }
+
+.page { max-width: 112rem; margin-inline: auto; padding: 14px 24px 16px }
+
+main {
+  display: grid;
+  grid-template: "left center right" / minmax(16rem, 1fr) minmax(0, max(24rem, 100dvh - 9.5rem)) minmax(19.5rem, 1.4fr);
+  align-items: start;
+  gap: 24px;
+  margin-top: 14px;
+}
+
+.center { grid-area: center }
+.left { grid-area: left }
+.right { grid-area: right }
+.left, .right { display: grid; gap: 18px; min-width: 0 }
+
+@media (max-width: 1060px) {
+  main { grid-template: "center center" "left right" / 1fr 1fr }
+}
+
+@media (max-width: 640px) {
+  .page { padding-inline: 12px }
+  main { grid-template: "center" "right" "left" / minmax(0, 1fr) }
+}
+
+main h2 { margin: 0 0 6px; font-size: 1.2rem; font-weight: 400; color: var(--limestone) }
+
+/* A tile is a button that shows a chip of stone, with a caption under it. */
+.chips { display: grid; grid-template-columns: repeat(3, minmax(0, 1fr)); gap: 8px }
+
+.tile { position: relative; display: block; width: 100%; padding: 0; transition: translate 0.15s, opacity 0.2s }
+.tile:hover:enabled { translate: 0 -3px }
+
+.tile span {
+  position: absolute;
+  inset: auto auto 3px 3px;
+  padding: 0 5px;
+  border-radius: 4px;
+  background: #f3ead4d9;
+  color: #3d2f1c;
+  font-size: 0.72rem;
+  line-height: 1.4;
+}
+
+.stone-chip {
+  display: block;
+  width: 100%;
+  aspect-ratio: 1;
+  border-radius: 5px 9px 4px 7px;
+  background: var(--limestone);
+  box-shadow: 0 2px 0 #85744f, 0 6px 10px #0007;
+}

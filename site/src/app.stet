@@ -1,11 +1,18 @@
 import site
+import widgets/tooltips
+import ./views/shelf { Shelf }
 import ./views/stage { Stage }
+import ./views/top_bar { TopBar }
 
 const config = site.Config { base: "./", wasm: ["site/src/engine"] }
 
 view Page() {
-  <main class="dark flow narrow">
-    <h1>"Ferns in the Stone"</h1>
-    <Stage/>
-  </main>
+  <div class="dark page">
+    <TopBar/>
+    <main>
+      <div class="center"><Stage/></div>
+      <div class="left"><Shelf/></div>
+    </main>
+    <tooltips.Tooltips/>
+  </div>
 }

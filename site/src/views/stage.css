@@ -14,3 +14,7 @@ canvas {
   width: 100%;
   height: 100%;
 }
+
+.bench { width: 100%; max-width: max(24rem, 100dvh - 9.5rem); margin-inline: auto }
+
+.tools { display: flex; flex-wrap: wrap; align-items: center; gap: 4px; margin-top: 20px }

@@ -1,0 +1,31 @@
+import icons { Icon }
+import ../state/studio
+
+pub view TopBar() {
+  <header>
+    <hgroup>
+      <h1>"Ferns in the Stone"</h1>
+      <p>"The whole picture repeats inside each frame. Drag one and see."</p>
+    </hgroup>
+    <div class="buttons">
+      <button
+        class="ghost icon"
+        aria-label="Undo"
+        data-tip="Undo"
+        disabled={not studio.can_undo}
+        on.click={studio.step_back()}
+      >
+        <Icon name={icons.undo_2}/>
+      </button>
+      <button
+        class="ghost icon"
+        aria-label="Redo"
+        data-tip="Redo"
+        disabled={not studio.can_redo}
+        on.click={studio.step_forward()}
+      >
+        <Icon name={icons.redo_2}/>
+      </button>
+    </div>
+  </header>
+}
