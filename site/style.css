@@ -61,3 +61,13 @@ main h2 { margin: 0 0 6px; font-size: 1.2rem; font-weight: 400; color: var(--lim
   background: var(--limestone);
   box-shadow: 0 2px 0 #85744f, 0 6px 10px #0007;
 }
+
+/* Each frame has its own ink, on the stone and in the panel. */
+.ink-1 { --ink: #2f6fc0 }
+.ink-2 { --ink: #c8402b }
+.ink-3 { --ink: #12806f }
+.ink-4 { --ink: #8a4fc2 }
+.ink-5 { --ink: #a86400 }
+.ink-6 { --ink: #c0337f }
+.ink-7 { --ink: #56801a }
+.ink-8 { --ink: #5b6b80 }

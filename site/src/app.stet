@@ -3,11 +3,12 @@ import widgets/tooltips
 import ./views/shelf { Shelf }
 import ./views/stage { Stage }
 import ./views/top_bar { TopBar }
+import ./state/studio
 
 const config = site.Config { base: "./", wasm: ["site/src/engine"] }
 
 view Page() {
-  <div class="dark page">
+  <div class="dark page" on.keydown.escape={studio.cancel_gesture()}>
     <TopBar/>
     <main>
       <div class="center"><Stage/></div>

@@ -2,9 +2,11 @@
 import test_tabs { BrowserTab, css, open_tab, wait }
 
 pub const stain = css("#stain")
+pub const overlay = css("#frames")
 
 pub fn open_page(address: Str = "/") -> BrowserTab {
   tab = open_tab(address)
+  tab.set_frame_rate(10)
   wait(1s)
   tab
 }
@@ -16,4 +18,22 @@ pub fn stain_samples(tab: BrowserTab) -> List<Int> {
     25,
     i => tab.color_at(stain, side * F64(3 + i % 5) / 10.0, side * F64(3 + i / 5) / 10.0).a,
   )
+}
+
+// A frame's corners as they're drawn, counterclockwise from the left end of its base.
+pub fn corners(tab: BrowserTab, number: Int) -> List<(F64, F64)> {
+  points =
+    tab.attribute(css(".frame.ink-{number} .outline"), "points") else panic("it has no points")
+  points.split(' ').list().map(point => {
+    [x, y] =
+      point.split(',').list().filter_map(it => it.to_float()) else panic("that isn't a point")
+    (x, y)
+  })
+}
+
+// Presses on a piece of the overlay and moves to (x, y), without letting go.
+pub fn pull(tab: BrowserTab, piece: Str, x: F64, y: F64) {
+  tab.hover(css(piece))
+  tab.pointer_down()
+  tab.point_at(overlay, x, y)
 }

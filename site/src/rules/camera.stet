@@ -23,3 +23,20 @@ pub fn Camera.project(self, spot: Vector, size: Vector) -> Vector {
   offset = (spot - @center) * (size.x / @span)
   size * 0.5 + vec2(offset.x, -offset.y)
 }
+
+// The spot that's shown at a position in a picture of this size.
+pub fn Camera.spot_at(self, position: Vector, size: Vector) -> Vector {
+  offset = (position - size * 0.5) * (@span / size.x)
+  @center + vec2(offset.x, -offset.y)
+}
+
+// Whether a square picture holds all of these bounds, clear of its edges and at a fair size.
+pub fn Camera.suits(self, bounds: Bounds) -> Bool {
+  farthest =
+    max((bounds.low - @center).max_abs_component(), (bounds.high - @center).max_abs_component())
+  farthest <= @span * 0.445 and bounds.longer_side() >= @span * 0.72
+}
+
+pub fn Camera.mix(self, other: Camera, share: F64) -> Camera {
+  Camera { center: @center.mix(other.center, share), span: @span + (other.span - @span) * share }
+}

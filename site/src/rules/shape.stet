@@ -13,7 +13,7 @@ pub data Shape { root: Vector, across: Vector, up: Vector }
 pub const whole_picture = Shape { root: vec2(0.0, 0.0), across: vec2(1.0, 0.0), up: vec2(0.0, 1.0) }
 
 // Rounding a frame's numbers can add one unit to its stretch, so this leaves room for that.
-const safe_stretch = F64(longest - 2) / F64(unit)
+pub const safe_stretch = F64(longest - 2) / F64(unit)
 
 pub fn Shape.of(frame: Frame) -> Shape {
   Shape {
@@ -31,6 +31,8 @@ pub fn Shape.at(self, x: F64, y: F64) -> Vector { @root + @across * x + @up * y 
 pub fn Shape.corners(self) -> List<Vector> {
   [@at(-0.5, 0.0), @at(0.5, 0.0), @at(0.5, 1.0), @at(-0.5, 1.0)]
 }
+
+pub fn Shape.area(self) -> F64 { @across.cross(@up).abs() }
 
 // Any shape is the sum of a turned square and a mirrored one. This gives the base of each.
 fn Shape.squares(self) -> (Vector, Vector) {

@@ -3,20 +3,91 @@ import extra/undo { History }
 import ../picture/mineral { Mineral }
 import ../picture/specimen { Specimen }
 import ../rules/fern { Fern }
+import ../rules/frame { Frame }
+import ../rules/grip { Grip }
+import ../rules/shape { Vector }
 import ../rules/starters { Starter }
 
-pub var specimen = Specimen { fern: Starter.frond.fern() }
+pub data Drag { pointer: Int, grip: Grip, from: Vector }
+
+// This leaves out a gesture that's still going on.
+pub var settled = Specimen { fern: Starter.frond.fern() }
+pub var drag: Drag? = none
+
+// The fern as the latest gesture left it.
+pub var last_shaped: Fern? = none
+
+// What the selected frame will be if the gesture ends now.
+var draft: Frame? = none
+var last_selected = 1
 var history = History<Specimen>.new()
 
+pub live selected = min(@last_selected, @settled.fern.parts.size - 1)
+pub live specimen = with_draft()
+pub live part = @specimen.fern.parts[@selected]
 pub live can_undo = @history.can_undo()
 pub live can_redo = @history.can_redo()
 
-fn change(make_change: fn(edit Specimen)) { @history.change(edit @specimen, make_change) }
+fn with_draft() -> Specimen {
+  var drafted = @settled
+  if @draft is some(frame) { drafted.fern.parts[@selected].frame = frame }
+  drafted
+}
+
+// Each move of a gesture starts over from the settled frame, so that rounding can't build up.
+pub fn reshape(make_frame: fn(Frame) -> Frame) {
+  @draft = make_frame(@settled.fern.parts[@selected].frame)
+}
+
+// Ends any gesture, and makes all of it one step of the history.
+pub fn settle() {
+  if @draft is not none {
+    drafted = with_draft()
+    @history.change(edit @settled, it => it = copy drafted)
+    @last_shaped = drafted.fern
+  }
+
+  cancel_gesture()
+}
+
+pub fn cancel_gesture() {
+  @draft = none
+  @drag = none
+}
+
+pub fn select(index: Int) {
+  settle()
+  @last_selected = index
+}
+
+pub fn start_drag(index: Int, drag: Drag) {
+  // A second finger doesn't take the frame from the first.
+  if @drag is some(held) and held.pointer != drag.pointer { return }
+  select(index)
+  @drag = drag
+}
+
+pub fn is_dragged_by(pointer: Int) -> Bool { @drag?.pointer == pointer }
+
+pub fn drag_to(spot: Vector) {
+  if @drag is some(drag) { reshape(frame => drag.grip.pull(frame, drag.from, spot)) }
+}
+
+fn change(make_change: fn(edit Specimen)) {
+  settle()
+  @history.change(edit @settled, make_change)
+}
 
 pub fn set_fern(fern: Fern) { change(it => it.fern = copy fern) }
 
 pub fn set_mineral(mineral: Mineral) { change(it => it.mineral = mineral) }
 
-pub fn step_back() { @history.undo(edit @specimen) }
+pub fn step_back() {
+  settle()
+  @history.undo(edit @settled)
+}
 
-pub fn step_forward() { @history.redo(edit @specimen) }
+pub fn step_forward() {
+  settle()
+  @history.redo(edit @settled)
+}

@@ -4,28 +4,27 @@ import worker
 import ../engine
 import ../picture/specimen { Specimen }
 import ../picture/tally { Exposure }
-import ../rules/camera { Camera }
+import ../state/lens
 import ../state/studio
 import ./canvas { show_pixels }
 import ./minerals { Minerals }
+import ./overlay { Overlay }
 
 const stone_side = 900
 
 pub view Stage() {
-  live camera = Camera.around(engine.bounds_of(studio.specimen.fern), 0.85)
-
   // A quick draft keeps up with a drag, and a sharp picture follows once things are still.
   task paint_stain {
-    restart on studio.specimen.fern.frames(), studio.specimen.mineral, @camera
+    restart on studio.specimen.fern.frames(), studio.specimen.mineral, lens.camera
 
     await next_draw()
     canvas = document.element("canvas#stain")
     Specimen { fern, mineral } = studio.specimen
-    draft = Exposure { camera: @camera, width: 440, height: 440, hops: 160_000 }
+    draft = Exposure { camera: lens.camera, width: 440, height: 440, hops: 160_000 }
     show_pixels(canvas, engine.stain_pixels(fern, mineral, draft), draft.width)
 
     await sleep(120ms)
-    sharp = Exposure { camera: @camera, width: 1320, height: 1320, hops: 5_000_000 }
+    sharp = Exposure { camera: lens.camera, width: 1320, height: 1320, hops: 5_000_000 }
     pixels = await worker.run(() => engine.stain_pixels(fern, mineral, sharp)) else return
     show_pixels(canvas, pixels, sharp.width)
   }
@@ -38,6 +37,7 @@ pub view Stage() {
         role="img"
         aria-label="A fern of {studio.specimen.mineral.name} on limestone"
       ></canvas>
+      <Overlay/>
     </div>
     <div class="tools"><Minerals/></div>
   </section>

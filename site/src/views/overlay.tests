@@ -1,0 +1,73 @@
+import test_tabs { css, wait }
+import ../driving { corners, open_page, overlay, pull, stain_samples }
+
+with test_tabs
+
+fn is_midway(a: (F64, F64), b: (F64, F64), x: F64, y: F64) -> Bool {
+  ((a.0 + b.0) / 2.0).is_near(x, 2.0) and ((a.1 + b.1) / 2.0).is_near(y, 2.0)
+}
+
+test "a frame and its stain follow the pointer, and the whole drag is one step" {
+  tab = open_page()
+  (before, stain_before) = (corners(tab, 3), stain_samples(tab))
+  pull(tab, ".frame.ink-3 .tag", 600.0, 700.0)
+  tab.point_at(overlay, 550.0, 600.0)
+  expect is_midway(corners(tab, 3)[0], corners(tab, 3)[3], 550.0, 600.0)
+  wait(1s)
+  expect stain_samples(tab) != stain_before
+  tab.pointer_up()
+  tab.click("Undo")
+  expect corners(tab, 3) == before and tab.is_disabled("Undo")
+}
+
+test "the top handle skews a frame, and leaves its base where it was" {
+  tab = open_page()
+  before = corners(tab, 2)
+  pull(tab, ".grip-top", 300.0, 500.0)
+  after = corners(tab, 2)
+  expect after[..2] == before[..2] and is_midway(after[2], after[3], 300.0, 500.0)
+}
+
+test "Escape or Undo in the middle of a drag puts the frame back and ends the drag" {
+  tab = open_page()
+  tab.click("Iron")
+  before = corners(tab, 2)
+  pull(tab, ".grip-knob", 400.0, 400.0)
+  expect corners(tab, 2) != before
+  if each(true, false) { tab.press("escape") } else { tab.press_in("Undo", "enter") }
+  tab.point_at(overlay, 420.0, 380.0)
+  tab.pointer_up()
+  expect corners(tab, 2) == before
+}
+
+test "a second finger is ignored, and an interrupted touch changes nothing" {
+  tab = open_page()
+  before = corners(tab, 1)
+  tab.finger_down(overlay, 500.0, 300.0)
+  tab.finger_move(overlay, 560.0, 300.0)
+  moved = corners(tab, 1)
+  expect moved[0].0.is_near(before[0].0 + 60.0, 2.0)
+  tab.finger_down(overlay, 400.0, 700.0, finger: 2)
+  tab.finger_move(overlay, 300.0, 600.0, finger: 2)
+  tab.finger_up(finger: 2)
+  expect corners(tab, 1) == moved
+  tab.cancel_touch()
+  expect corners(tab, 1) == before and tab.is_disabled("Undo")
+}
+
+test "the view holds still during a drag, and then backs off to show a frame that left it" {
+  tab = open_page()
+  stem = corners(tab, 4)
+  pull(tab, ".frame.ink-3 .tag", 1200.0, 500.0)
+  wait(1s)
+  expect corners(tab, 4) == stem
+  tab.pointer_up()
+  wait(1s)
+  expect corners(tab, 3).all(((x, y)) => 0.0 < x < 1000.0 and 0.0 < y < 1000.0)
+}
+
+test "a click selects a frame, and leaves nothing to undo" {
+  tab = open_page()
+  tab.click(css(".frame.ink-4 .tag"))
+  expect tab.count(css(".handles.ink-4")) == 1 and tab.is_disabled("Undo")
+}
