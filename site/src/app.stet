@@ -1,5 +1,6 @@
 import site
 import widgets/tooltips
+import ./views/frames_panel { FramesPanel }
 import ./views/shelf { Shelf }
 import ./views/stage { Stage }
 import ./views/top_bar { TopBar }
@@ -12,7 +13,7 @@ view Page() {
     <TopBar/>
     <main>
       <div class="center"><Stage/></div>
-      <div class="left"><Shelf/></div>
+      <div class="left"><FramesPanel/><Shelf/></div>
     </main>
     <tooltips.Tooltips/>
   </div>

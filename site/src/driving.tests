@@ -37,3 +37,6 @@ pub fn pull(tab: BrowserTab, piece: Str, x: F64, y: F64) {
   tab.pointer_down()
   tab.point_at(overlay, x, y)
 }
+
+// The selected frame's six numbers, as the panel shows them.
+pub fn formulas(tab: BrowserTab) -> List<Text> { tab.texts(css(".formulas p")) }

@@ -48,3 +48,12 @@ pub fn Pose.frame(self) -> Frame { @shape().nearest_frame() }
 pub fn bearing(direction: Vector) -> F64 { direction.x.atan2(direction.y).to_degrees() }
 
 fn toward(degrees: F64) -> Vector { vec2(degrees.to_radians().sin(), degrees.to_radians().cos()) }
+
+// The same outline, with the copy inside it mirrored.
+pub fn flipped(frame: Frame) -> Frame { Frame { ..frame, a: -frame.a, c: -frame.c } }
+
+// A new frame is a small side shoot. Each sprouts from its own spot, so none hides the one before.
+pub fn sprout(index: Int) -> Frame {
+  turn = if index % 2 == 0 { 75.0 } else { -75.0 }
+  Pose { y: 0.1 * F64(index), width: 0.2, height: 0.36, turn }.frame()
+}

@@ -2,9 +2,10 @@
 import extra/undo { History }
 import ../picture/mineral { Mineral }
 import ../picture/specimen { Specimen }
-import ../rules/fern { Fern }
+import ../rules/fern { Fern, Part, fewest_parts, most_parts }
 import ../rules/frame { Frame }
 import ../rules/grip { Grip }
+import ../rules/pose { flipped, sprout }
 import ../rules/shape { Vector }
 import ../rules/starters { Starter }
 
@@ -25,6 +26,8 @@ var history = History<Specimen>.new()
 pub live selected = min(@last_selected, @settled.fern.parts.size - 1)
 pub live specimen = with_draft()
 pub live part = @specimen.fern.parts[@selected]
+pub live can_add = @settled.fern.parts.size < most_parts
+pub live can_remove = @settled.fern.parts.size > fewest_parts
 pub live can_undo = @history.can_undo()
 pub live can_redo = @history.can_redo()
 
@@ -81,6 +84,29 @@ fn change(make_change: fn(edit Specimen)) {
 pub fn set_fern(fern: Fern) { change(it => it.fern = copy fern) }
 
 pub fn set_mineral(mineral: Mineral) { change(it => it.mineral = mineral) }
+
+pub fn toggle_lock(index: Int) {
+  change(it => it.fern.parts[index].is_locked = not it.fern.parts[index].is_locked)
+}
+
+pub fn flip() {
+  settle()
+  reshape(flipped)
+  settle()
+}
+
+pub fn add_part() {
+  if not @can_add { return }
+  index = @settled.fern.parts.size
+  change(it => it.fern.parts.push(Part { frame: sprout(index) }))
+  select(index)
+}
+
+pub fn remove_part() {
+  if not @can_remove { return }
+  index = @selected
+  change(it => _ = it.fern.parts.remove(index))
+}
 
 pub fn step_back() {
   settle()

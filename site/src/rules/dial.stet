@@ -1,0 +1,35 @@
+// The sliders that set a frame's pose. Each reads in whole degrees, or in percent of the picture.
+import ./pose { Pose }
+
+pub table Dial | label: Str | low: Int | high: Int | suffix: Str {
+  turn         | "Turn"     | -179     | 180       | "°"
+  skew         | "Skew"     | -89      | 89        | "°"
+  height       | "Length"   | 1        | 95        | "%"
+  width        | "Width"    | 1        | 95        | "%"
+  x            | "Across"   | -200     | 200       | "%"
+  y            | "Up"       | -200     | 200       | "%"
+}
+
+pub fn Dial.reading(self, pose: Pose) -> Int {
+  exact = match self {
+    :turn => pose.turn
+    :skew => pose.skew
+    :height => pose.height * 100.0
+    :width => pose.width * 100.0
+    :x => pose.x * 100.0
+    :y => pose.y * 100.0
+  }
+
+  exact.round().to_int() else panic("a pose is finite")
+}
+
+pub fn Dial.set(self, pose: Pose, reading: Int) -> Pose {
+  match self {
+    :turn => Pose { ..pose, turn: F64(reading) }
+    :skew => Pose { ..pose, skew: F64(reading) }
+    :height => Pose { ..pose, height: F64(reading) / 100.0 }
+    :width => Pose { ..pose, width: F64(reading) / 100.0 }
+    :x => Pose { ..pose, x: F64(reading) / 100.0 }
+    :y => Pose { ..pose, y: F64(reading) / 100.0 }
+  }
+}
