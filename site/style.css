@@ -73,3 +73,5 @@ main h2 { margin: 0 0 6px; font-size: 1.2rem; font-weight: 400; color: var(--lim
 .ink-8 { --ink: #5b6b80 }
 
 .hint { margin: 6px 0 0; font-size: 0.8rem; line-height: 1.4; color: var(--muted-foreground) }
+
+main section > header { display: flex; flex-wrap: wrap; align-items: baseline; justify-content: space-between; gap: 0 8px }

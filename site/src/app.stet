@@ -1,6 +1,7 @@
 import site
 import widgets/tooltips
 import ./views/frames_panel { FramesPanel }
+import ./views/mutations { Mutations }
 import ./views/shelf { Shelf }
 import ./views/stage { Stage }
 import ./views/top_bar { TopBar }
@@ -14,6 +15,7 @@ view Page() {
     <main>
       <div class="center"><Stage/></div>
       <div class="left"><FramesPanel/><Shelf/></div>
+      <div class="right"><Mutations/></div>
     </main>
     <tooltips.Tooltips/>
   </div>

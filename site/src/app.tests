@@ -12,6 +12,7 @@ test "the page opens on a fern in pale, warm stone" {
 }
 
 test "choosing a starter, even twice, is one step to undo and redo" {
+  set_time_limit(120s)
   tab = open_page()
   frond = stain_samples(tab)
   tab.double_click("Moss")

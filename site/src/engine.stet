@@ -6,8 +6,10 @@ import ./picture/stain { stain_of }
 import ./picture/stone { square_of_stone }
 import ./picture/tally { Exposure }
 import ./rules/bounds { Bounds }
-import ./rules/coverage { landings }
+import ./rules/brood { Brood, Range, breed }
+import ./rules/coverage { Percent, coverage, landings }
 import ./rules/fern { Fern }
+import ./rules/mutation { Wildness }
 
 export fn bounds_of(fern: Fern) -> Bounds { Bounds.around(landings(fern)) }
 
@@ -18,3 +20,9 @@ export fn stain_pixels(fern: Fern, mineral: Mineral, exposure: Exposure) -> List
 }
 
 export fn chip_pixels(specimen: Specimen, side: Side) -> List<u8> { specimen.chip(side).bytes() }
+
+export fn coverage_of(fern: Fern) -> Percent { coverage(fern) }
+
+export fn brood_of(parent: Fern, range: Range, wildness: Wildness, seed: Int) -> Brood {
+  breed(parent, range, wildness, seed)
+}

@@ -61,7 +61,7 @@ view PartButtons(index: Int, is_locked: Bool) {
 view Slider(dial: Dial) {
   live reading = dial.reading(Pose.of(studio.part.frame))
 
-  <label class="dial">
+  <div class="dial">
     <span>{dial.label}</span>
     // A slider that's let go where it began sends no change, so the release ends the gesture too.
     <input
@@ -76,7 +76,7 @@ view Slider(dial: Dial) {
       on.keyup={studio.settle()}
     />
     <span class="reading">"{@reading}{dial.suffix}"</span>
-  </label>
+  </div>
 }
 
 view Numbers(frame: Frame) {

@@ -1,0 +1,39 @@
+// The mutations on offer, which are bred afresh whenever anything that they depend on changes.
+import worker
+import ../engine
+import ../rules/brood { Brood, Range, usual_range }
+import ../rules/mutation { Wildness }
+import ./studio
+
+pub var range = usual_range
+pub var wildness = Wildness.bold
+pub var latest: Brood? = none
+var seed = new_seed()
+
+pub live is_current = @latest?.is_for(studio.specimen.fern, @range) else false
+pub live offers = @latest?.offers(studio.specimen.fern, @range) else []
+
+task keep_breeding {
+  restart on studio.settled.fern, @range, @wildness, @seed
+
+  // This lets a slider come to rest.
+  await sleep(60ms)
+  (parent, wanted, how_wild, chance) = (studio.settled.fern, @range, @wildness, @seed)
+  @latest = await worker.run(() => engine.brood_of(parent, wanted, how_wild, chance))
+}
+
+fn new_seed() -> Int { Random.below(1 << 30) }
+
+pub fn breed_again() { @seed = new_seed() }
+
+pub fn set_range(range: Range) { @range = range }
+
+pub fn set_wildness(wildness: Wildness) { @wildness = wildness }
+
+pub fn adopt(index: Int) {
+  child = @offers.get(index) else return
+  studio.set_fern(child.fern)
+
+  // With the same seed, each generation would repeat the last one's changes.
+  breed_again()
+}

@@ -1,0 +1,66 @@
+import icons { Icon }
+import ../picture/specimen { Specimen }
+import ../rules/brood { Brood, brood_size }
+import ../rules/mutation { Wildness }
+import ../state/nursery
+import ../state/studio
+import ./chip { Chip }
+import ./sieve { Sieve }
+
+pub view Mutations() {
+  <section aria-labelledby="mutations-title">
+    <header>
+      <h2 id="mutations-title">"Mutations"</h2>
+      <p class="hint">"Pick one to breed from it."</p>
+    </header>
+    <div class="chips brood">
+      for index in 0..brood_size { <Offer index={index}/> }
+      if nursery.is_current and nursery.latest is some(brood) and brood.offspring.is_empty() {
+        <p class="barren" role="status">{why_barren(brood)}</p>
+      }
+    </div>
+    <div class="controls">
+      <div class="segmented" role="group" aria-label="How far to mutate">
+        for wildness in Wildness.all {
+          <button
+            class="small"
+            aria-pressed={nursery.wildness == wildness}
+            on.click={nursery.set_wildness(wildness)}
+          >
+            {wildness.label}
+          </button>
+        }
+      </div>
+      <button on.click={nursery.breed_again()}><Icon name={icons.dices}/>"Breed again"</button>
+    </div>
+  </section>
+  <Sieve/>
+}
+
+// The last brood stays in sight until the next is ready, but it's dimmed and can't be chosen. The
+// button isn't `disabled`, since that would take the keyboard's focus away at each generation.
+view Offer(index: Int) {
+  if nursery.latest?.offspring.get(index) is some(child) {
+    // The second half of a double click would pick from a brood that nobody has seen yet.
+    <button
+      class="plain tile offer"
+      aria-label="Mutation {index + 1}"
+      aria-description="It covers {child.coverage}%."
+      aria-disabled={not nursery.is_current}
+      on.click={if event.click_count < 2 { nursery.adopt(index) }}
+    >
+      <Chip specimen={Specimen { fern: child.fern, mineral: studio.settled.mineral }}/>
+      if nursery.is_current { <span>"{child.coverage}%"</span> }
+    </button>
+  } else {
+    <div class="vacant"></div>
+  }
+}
+
+fn why_barren(brood: Brood) -> Str {
+  if brood.parent.parts.all(part => part.is_locked) {
+    "Every frame is locked. Unlock one to see mutations."
+  } else {
+    "No mutation fell in your range. Widen it, or try wilder ones."
+  }
+}

@@ -1,0 +1,85 @@
+// The range of coverage to accept, under a chart of where the latest mutations fell.
+import widgets/range_slider
+import ../engine
+import ../rules/brood { Brood, Range }
+import ../state/nursery
+import ../state/studio
+
+const chart_height = 20.0
+
+pub view Sieve() {
+  var thumbs = range_slider.Range { low: nursery.range.low, high: nursery.range.high }
+
+  live own_coverage = engine.coverage_of(studio.specimen.fern)
+
+  task follow_thumbs {
+    restart on @thumbs
+
+    nursery.set_range(Range { low: @thumbs.low, high: @thumbs.high })
+  }
+
+  <section aria-labelledby="coverage-title">
+    <header>
+      <h2 id="coverage-title">"Coverage"</h2>
+      <p class="hint" id="own-coverage">"Your fern covers {@own_coverage}% of its square."</p>
+    </header>
+    <Chart own_coverage={@own_coverage}/>
+    <range_slider.Slider
+      aria-label="Coverage to offer"
+      low_label="Least coverage"
+      high_label="Most coverage"
+      value={edit @thumbs}
+    />
+    <p class="hint scale">
+      <span>"Dust"</span>
+      <strong>"Offer {nursery.range.low}% to {nursery.range.high}%"</strong>
+      <span>"Blob"</span>
+    </p>
+    <p class="hint" id="sifted">
+      if nursery.is_current and nursery.latest is some(brood) {
+        {summary(brood)}
+      } else {
+        "Measuring…"
+      }
+    </p>
+  </section>
+}
+
+view Chart(own_coverage: Int) {
+  live tried = nursery.latest?.tried else []
+  live counts = List.filled_by(101, percent => @tried.count(it => it == percent))
+  live tallest = @counts.max() else 0
+
+  <svg
+    viewBox="0 0 100 {chart_height}"
+    preserveAspectRatio="none"
+    role="img"
+    aria-label="How many mutations had each coverage"
+  >
+    <rect
+      class="band"
+      x={nursery.range.low}
+      width={nursery.range.high - nursery.range.low}
+      height={chart_height}
+    />
+    for percent, count in @counts key percent {
+      if count == 0 { continue }
+      height = 0.9 * chart_height * F64(count) / F64(@tallest)
+      <rect
+        class="bar"
+        class.accepted={nursery.range.has(percent)}
+        x={F64(percent) - 0.5}
+        y={chart_height - height}
+        width="0.8"
+        height={height}
+      />
+    }
+    <line x1={own_coverage} x2={own_coverage} y1="0" y2={chart_height}/>
+  </svg>
+}
+
+fn summary(brood: Brood) -> Text {
+  dusty = brood.tried.count(it => it < brood.range.low)
+  solid = brood.tried.count(it => it > brood.range.high)
+  "Measured {brood.tried.size}: {dusty} too dusty, {brood.tried.size - dusty - solid} in range, {solid} too solid."
+}
