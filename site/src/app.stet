@@ -1,11 +1,12 @@
 import site
+import widgets/toasts
 import widgets/tooltips
+import ./state/studio
 import ./views/frames_panel { FramesPanel }
 import ./views/mutations { Mutations }
 import ./views/shelf { Shelf }
 import ./views/stage { Stage }
 import ./views/top_bar { TopBar }
-import ./state/studio
 
 const config = site.Config { base: "./", wasm: ["site/src/engine"] }
 
@@ -17,6 +18,7 @@ view Page() {
       <div class="left"><FramesPanel/><Shelf/></div>
       <div class="right"><Mutations/></div>
     </main>
+    <toasts.ToastList/>
     <tooltips.Tooltips/>
   </div>
 }

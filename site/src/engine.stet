@@ -1,6 +1,7 @@
 // The page's heavy work, which runs as Wasm.
 import ./picture/bitmap { Side }
 import ./picture/mineral { Mineral }
+import ./picture/slab { split_slab }
 import ./picture/specimen { Specimen }
 import ./picture/stain { stain_of }
 import ./picture/stone { square_of_stone }
@@ -25,4 +26,8 @@ export fn coverage_of(fern: Fern) -> Percent { coverage(fern) }
 
 export fn brood_of(parent: Fern, range: Range, wildness: Wildness, seed: Int) -> Brood {
   breed(parent, range, wildness, seed)
+}
+
+export fn slab_pixels(specimen: Specimen, half_width: Side) -> List<u8> {
+  split_slab(specimen, half_width).bytes()
 }

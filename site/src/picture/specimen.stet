@@ -31,3 +31,15 @@ pub fn Specimen.on_stone(self, stone: Bitmap, share: F64) -> Bitmap {
 }
 
 pub fn Specimen.chip(self, side: Side) -> Bitmap { @on_stone(square_of_stone(side, @seed()), 0.86) }
+
+const genera: List<Text> = ["Dendrites", "Filicites", "Lithopteris", "Petrofilix", "Muscites"]
+
+const epithets: List<Text> = [
+  "gracilis", "latens", "elegans", "mirabilis", "fallax", "tenuis", "vagans", "repetens",
+  "dormiens", "insignis", "nobilis",
+]
+
+// Collectors once took these stains for fossil plants, and named them to match.
+pub fn Specimen.latin_name(self) -> Text {
+  "{genera[@seed() % genera.size]} {epithets[@seed() % epithets.size]}"
+}

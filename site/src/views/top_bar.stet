@@ -1,7 +1,10 @@
 import icons { Icon }
 import ../state/studio
+import ./slab_dialog { SlabDialog }
 
 pub view TopBar() {
+  var is_splitting = false
+
   <header>
     <hgroup>
       <h1>"Ferns in the Stone"</h1>
@@ -26,6 +29,12 @@ pub view TopBar() {
       >
         <Icon name={icons.redo_2}/>
       </button>
+      <button class="primary" on.click={@is_splitting = true}>
+        <Icon name={icons.pickaxe}/>"Split the slab"
+      </button>
     </div>
   </header>
+  if @is_splitting {
+    <SlabDialog specimen={studio.settled} on.close={@is_splitting = false}/>
+  }
 }
