@@ -2,6 +2,7 @@ import site
 import widgets/toasts
 import widgets/tooltips
 import ./state/studio
+import ./views/favorites { Favorites }
 import ./views/frames_panel { FramesPanel }
 import ./views/mutations { Mutations }
 import ./views/shelf { Shelf }
@@ -16,7 +17,7 @@ view Page() {
     <main>
       <div class="center"><Stage/></div>
       <div class="left"><FramesPanel/><Shelf/></div>
-      <div class="right"><Mutations/></div>
+      <div class="right"><Mutations/><Favorites/></div>
     </main>
     <toasts.ToastList/>
     <tooltips.Tooltips/>

@@ -1,3 +1,5 @@
+import json { Json }
+
 // A mineral's color where it lies thickly, where it lies thinly, and where it has bled into the
 // stone.
 pub table Mineral | label: Str  | thick: u32 | thin: u32 | halo: u32 {
@@ -6,3 +8,5 @@ pub table Mineral | label: Str  | thick: u32 | thin: u32 | halo: u32 {
   malachite       | "Malachite" | 0x06291f   | 0x1f7355  | 0x6fb596
   azurite         | "Azurite"   | 0x0b1440   | 0x27509e  | 0x74a9b8
 }
+
+pub Mineral is Json

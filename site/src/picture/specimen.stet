@@ -1,3 +1,4 @@
+import json { Json }
 import ../rules/bounds { Bounds }
 import ../rules/camera { Camera }
 import ../rules/coverage { landings }
@@ -11,6 +12,7 @@ import ./tally { Exposure }
 const hops_per_pixel = 4
 
 pub data Specimen { fern: Fern, mineral: Mineral = :manganese }
+pub Specimen is Json
 
 // A number that follows from the frames, so that a fern is always found in the same piece of stone.
 pub fn Specimen.seed(self) -> Int {

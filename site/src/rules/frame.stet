@@ -1,5 +1,7 @@
 // A frame says where one shrunken copy of the whole picture goes. Its numbers are integers, so
 // that the test for shrinking is exact and the proofs are about the very sums that the page does.
+import json { Json }
+
 part proofs/frame
 
 // A frame's numbers count ten-thousandths of the whole picture's side.
@@ -25,6 +27,8 @@ pub type Coordinate = Int where -reach <= it <= reach
 // The frame takes (x, y) to (ax + by + e, cx + dy + f).
 pub data Frame { a: Factor, b: Factor, c: Factor, d: Factor, e: Offset, f: Offset }
   where shrinks(a, b, c, d)
+
+pub Frame is Json
 
 pub type Point { pub readonly x: Coordinate, pub readonly y: Coordinate }
   // The picture can't run away.

@@ -1,4 +1,5 @@
 // The specimen that's being worked on, and its history.
+import storage
 import extra/undo { History }
 import ../picture/mineral { Mineral }
 import ../picture/specimen { Specimen }
@@ -11,8 +12,11 @@ import ../rules/starters { Starter }
 
 pub data Drag { pointer: Int, grip: Grip, from: Vector }
 
+// Each tab has its own specimen, and the next visit begins with whichever was changed last.
+live saved = storage.slot("specimen", Specimen { fern: Starter.frond.fern() })
+
 // This leaves out a gesture that's still going on.
-pub var settled = Specimen { fern: Starter.frond.fern() }
+pub var settled = @saved.value
 pub var drag: Drag? = none
 
 // The fern as the latest gesture left it.
@@ -30,6 +34,12 @@ pub live can_add = @settled.fern.parts.size < most_parts
 pub live can_remove = @settled.fern.parts.size > fewest_parts
 pub live can_undo = @history.can_undo()
 pub live can_redo = @history.can_redo()
+
+task keep_saved {
+  restart on @settled
+
+  if @saved.value != @settled { @saved.set(@settled) }
+}
 
 fn with_draft() -> Specimen {
   var drafted = @settled
@@ -80,6 +90,8 @@ fn change(make_change: fn(edit Specimen)) {
   settle()
   @history.change(edit @settled, make_change)
 }
+
+pub fn set_specimen(specimen: Specimen) { change(it => it = copy specimen) }
 
 pub fn set_fern(fern: Fern) { change(it => it.fern = copy fern) }
 

@@ -1,5 +1,6 @@
 import icons { Icon }
 import ../state/studio
+import ./favorites { FavoriteButton }
 import ./slab_dialog { SlabDialog }
 
 pub view TopBar() {
@@ -29,6 +30,7 @@ pub view TopBar() {
       >
         <Icon name={icons.redo_2}/>
       </button>
+      <FavoriteButton/>
       <button class="primary" on.click={@is_splitting = true}>
         <Icon name={icons.pickaxe}/>"Split the slab"
       </button>

@@ -1,0 +1,47 @@
+import test_tabs { css }
+import ../driving { formulas, open_page }
+
+with test_tabs
+
+test "a favorite outlasts a reload, as the work does, and brings back its fern and mineral" {
+  tab = open_page()
+  frond = formulas(tab)
+  tab.click("Iron")
+  tab.click("Favorite")
+  tab.click("Plume")
+  tab.click("Azurite")
+  plume = formulas(tab)
+  tab.reload()
+  expect formulas(tab) == plume and tab.attribute("Favorite", "aria-pressed") == "false"
+  tab.click(css(".favorite"))
+  expect formulas(tab) == frond and tab.attribute("Iron", "aria-pressed") == "true"
+}
+
+test "the heart lets a favorite go again, even after a frame has been locked" {
+  tab = open_page()
+  tab.click("Favorite")
+  expect tab.count(css(".favorite")) == 1
+  tab.click("Lock frame 1")
+  tab.click("Favorite")
+  expect tab.count(css(".favorite")) == 0
+}
+
+test "two tabs share their favorites, and each keeps its own fern" {
+  set_time_limit(120s)
+  (first, second) = (open_page(), open_page())
+  frond = formulas(first)
+  second.click("Moss")
+  first.click("Favorite")
+  second.click("Favorite")
+  expect first.count(css(".favorite")) == 2 and formulas(first) == frond
+}
+
+test "a saved frame that doesn't shrink isn't loaded" {
+  tab = open_page()
+  frond = formulas(tab)
+  lean = each(0, 3000)
+  part = `{"frame":{"a":8000,"b":LEAN,"c":LEAN,"d":8000,"e":0,"f":0}}`.replace("LEAN", "{lean}")
+  tab.store(:local, "specimen", `{"fern":{"parts":[PART,PART]}}`.replace("PART", part))
+  tab.reload()
+  expect (formulas(tab) == frond) == (lean == 3000)
+}
