@@ -1,6 +1,7 @@
 import icons { Icon }
 import ../state/studio
 import ./favorites { FavoriteButton }
+import ./share { ShareButton }
 import ./slab_dialog { SlabDialog }
 
 pub view TopBar() {
@@ -31,6 +32,7 @@ pub view TopBar() {
         <Icon name={icons.redo_2}/>
       </button>
       <FavoriteButton/>
+      <ShareButton/>
       <button class="primary" on.click={@is_splitting = true}>
         <Icon name={icons.pickaxe}/>"Split the slab"
       </button>

@@ -1,0 +1,30 @@
+import test_tabs { wait }
+import ../driving { formulas, open_page }
+
+with test_tabs
+
+test "a link opens the same specimen, and Undo brings back the work that it replaced" {
+  set_time_limit(120s)
+  tab = open_page()
+  tab.click("Crozier")
+  tab.click("Malachite")
+  crozier = formulas(tab)
+  tab.click("Copy link")
+  (_, some(query)) = (tab.copied() else "").cut('?') else panic("no link was copied")
+  tab.click("Moss")
+  tab.click("Iron")
+  moss = formulas(tab)
+
+  tab.visit("/?{query}")
+  wait(10ms)
+  expect formulas(tab) == crozier and tab.attribute("Malachite", "aria-pressed") == "true"
+  expect tab.address() == "/"
+  tab.click("Undo")
+  expect formulas(tab) == moss
+}
+
+test "a damaged link is explained, and changes nothing" {
+  tab = open_page("/?fern=iron_9999")
+  expect tab.is_visible("That link's fern is damaged, so it wasn't opened.")
+    and tab.is_disabled("Undo")
+}
