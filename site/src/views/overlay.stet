@@ -3,6 +3,7 @@ import vectors { vec2 }
 import ../rules/grip { Grip }
 import ../rules/shape { Shape, Vector, whole_picture }
 import ../state/lens
+import ../state/replay
 import ../state/studio { Drag }
 
 // These are in the units of the drawing's viewBox.
@@ -42,7 +43,7 @@ pub view Overlay() {
       shape = @shapes.get(index) else continue
       <g
         class="frame ink-{index + 1}"
-        class.selected={index == studio.selected}
+        class.selected={index == (replay.latest_hop?.frame_index else studio.selected)}
         on.pointerdown={@pressed = (index, :body)}
       >
         <polygon class="margin" points={outline(shape)}/>
@@ -50,7 +51,9 @@ pub view Overlay() {
         <Tag shape={shape} index={index}/>
       </g>
     }
-    <Handles shape={Shape.of(studio.part.frame)} on.grab={@pressed = (studio.selected, value)}/>
+    if not replay.is_playing {
+      <Handles shape={Shape.of(studio.part.frame)} on.grab={@pressed = (studio.selected, value)}/>
+    }
   </svg>
 }
 

@@ -71,3 +71,15 @@ test "a click selects a frame, and leaves nothing to undo" {
   tab.click(css(".frame.ink-4 .tag"))
   expect tab.count(css(".handles.ink-4")) == 1 and tab.is_disabled("Undo")
 }
+
+test "hiding the frames ends a drag, and they can be shown again" {
+  tab = open_page()
+  pull(tab, ".grip-knob", 400.0, 400.0)
+  tab.press_in("Hide frames", "enter")
+  tab.pointer_up()
+  expect tab.count(css(".frame")) == 0
+  tab.click("Show frames")
+  shown = corners(tab, 2)
+  tab.point_at(overlay, 500.0, 200.0)
+  expect corners(tab, 2) == shown
+}

@@ -1,46 +1,72 @@
 // The stone that the fern is worked on.
 import browser
+import icons { Icon }
 import worker
 import ../engine
 import ../picture/specimen { Specimen }
 import ../picture/tally { Exposure }
 import ../state/lens
+import ../state/replay { draft_hops }
 import ../state/studio
 import ./canvas { show_pixels }
 import ./minerals { Minerals }
 import ./overlay { Overlay }
+import ./trail { Trail }
 
 const stone_side = 900
+const draft_side = 440
+const sharp_side = 1320
+const sharp_hops = 5_000_000
 
 pub view Stage() {
-  // A quick draft keeps up with a drag, and a sharp picture follows once things are still.
-  task paint_stain {
-    restart on studio.specimen.fern.frames(), studio.specimen.mineral, lens.camera
+  var shows_frames = true
+
+  live replayed_hops = if replay.is_playing { some(replay.hops) } else { none }
+
+  task keep_painted {
+    restart on studio.specimen.fern.frames(), studio.specimen.mineral, lens.camera, @replayed_hops
 
     await next_draw()
-    canvas = document.element("canvas#stain")
-    Specimen { fern, mineral } = studio.specimen
-    draft = Exposure { camera: lens.camera, width: 440, height: 440, hops: 160_000 }
-    show_pixels(canvas, engine.stain_pixels(fern, mineral, draft), draft.width)
+    await paint_stain(document.element("canvas#stain"), @replayed_hops)
+  }
 
-    await sleep(120ms)
-    sharp = Exposure { camera: lens.camera, width: 1320, height: 1320, hops: 5_000_000 }
-    pixels = await worker.run(() => engine.stain_pixels(fern, mineral, sharp)) else return
-    show_pixels(canvas, pixels, sharp.width)
+  fn toggle_frames() {
+    studio.settle()
+    @shows_frames = not @shows_frames
   }
 
   <section class="bench" aria-label="The stone">
     <div class="stage">
       <canvas id="stone" aria-hidden="true" on.mount={await paint_stone(element)}></canvas>
-      <canvas
-        id="stain"
-        role="img"
-        aria-label="A fern of {studio.specimen.mineral.name} on limestone"
-      ></canvas>
-      <Overlay/>
+      <canvas id="stain" role="img" aria-label="A fern of {studio.specimen.mineral.name} on limestone"></canvas>
+      if @shows_frames { <Overlay/> }
+      if replay.is_playing { <Trail/> }
     </div>
-    <div class="tools"><Minerals/></div>
+    <div class="tools">
+      <Minerals/>
+      <button class="ghost" on.click={replay.toggle()}>
+        <Icon name={if replay.is_playing { icons.square } else { icons.play }}/>
+        if replay.is_playing { "Stop" } else { "Watch it form" }
+      </button>
+      <button class="ghost" on.click={toggle_frames()}>
+        <Icon name={if @shows_frames { icons.eye_off } else { icons.eye }}/>
+        <span class="wording">if @shows_frames { "Hide frames" } else { "Show frames" }</span>
+      </button>
+    </div>
   </section>
+}
+
+// A quick draft keeps up with a drag, and a sharp picture follows once things are still.
+fn paint_stain(canvas: HTMLCanvasElement, replayed_hops: Int?) {
+  Specimen { fern, mineral } = studio.specimen
+  draft = Exposure { camera: lens.camera, width: draft_side, height: draft_side, hops: u32(replayed_hops else draft_hops) }
+  show_pixels(canvas, engine.stain_pixels(fern, mineral, draft), draft_side)
+  if replayed_hops is not none { return }
+
+  await sleep(120ms)
+  sharp = Exposure { ..draft, width: sharp_side, height: sharp_side, hops: sharp_hops }
+  pixels = await worker.run(() => engine.stain_pixels(fern, mineral, sharp)) else return
+  show_pixels(canvas, pixels, sharp_side)
 }
 
 fn paint_stone(canvas: HTMLCanvasElement) {
