@@ -75,3 +75,8 @@ main h2 { margin: 0 0 6px; font-size: 1.2rem; font-weight: 400; color: var(--lim
 .hint { margin: 6px 0 0; font-size: 0.8rem; line-height: 1.4; color: var(--muted-foreground) }
 
 main section > header { display: flex; flex-wrap: wrap; align-items: baseline; justify-content: space-between; gap: 0 8px }
+
+/* On a phone, a button with an icon keeps its words only for screen readers. */
+@media (max-width: 640px) {
+  .wording { position: absolute; width: 1px; height: 1px; overflow: hidden; clip-path: inset(50%) }
+}

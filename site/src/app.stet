@@ -1,7 +1,7 @@
 import site
 import widgets/toasts
 import widgets/tooltips
-import ./state/studio
+import ./state/commands
 import ./views/favorites { Favorites }
 import ./views/frames_panel { FramesPanel }
 import ./views/mutations { Mutations }
@@ -12,7 +12,7 @@ import ./views/top_bar { TopBar }
 const config = site.Config { base: "./", wasm: ["site/src/engine"] }
 
 view Page() {
-  <div class="dark page" on.keydown.escape={studio.cancel_gesture()}>
+  <div class="dark page" on.keydown={commands.press(event)}>
     <TopBar/>
     <main>
       <div class="center"><Stage/></div>

@@ -34,3 +34,34 @@ test "iron stains the stone red, and azurite blue" {
   tab.click("Azurite")
   expect tab.color_at(stain, middle, middle).r < tab.color_at(stain, middle, middle).b
 }
+
+test "the keys do what the help says" {
+  tab = open_page()
+  tab.click("How it works")
+  expect tab.is_visible("Lock or unlock the selected frame")
+  tab.press("escape")
+  for (key, is_locked) in [("l", true), ("ctrl+z", false), ("ctrl+shift+z", true)] {
+    tab.press(key)
+    expect tab.attribute("Lock frame 2", "aria-pressed") == "{is_locked}"
+  }
+
+  wait(100ms)
+  offered = tab.texts(css(".offer"))
+  for key in ["f", "w", "b"] { tab.press(key) }
+  wait(100ms)
+  expect tab.count(css(".favorite")) == 1 and tab.is_visible("Stop")
+  expect tab.texts(css(".offer")) != offered
+}
+
+test "the page fits a phone, a tablet and a small laptop" {
+  tab = open_page()
+  for width in [340, 660, 1070] {
+    tab.resize(width, 700)
+    expect not tab.overflows_horizontally(css("html"))
+  }
+}
+
+test "random use doesn't break the page" {
+  set_time_limit(5m)
+  open_page().run_random_steps(40)
+}

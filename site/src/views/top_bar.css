@@ -5,3 +5,8 @@ h1 { margin: 0; font-size: 1.75rem; font-weight: 400; color: var(--limestone) }
 p { margin: 0; color: var(--muted-foreground) }
 
 .buttons { display: flex; flex-wrap: wrap; gap: 6px }
+
+@media (max-width: 640px) {
+  .buttons { flex: 1; gap: 0 }
+  .primary { margin-left: auto }
+}

@@ -1,6 +1,7 @@
 import icons { Icon }
 import ../state/studio
 import ./favorites { FavoriteButton }
+import ./help { HelpButton }
 import ./share { ShareButton }
 import ./slab_dialog { SlabDialog }
 
@@ -31,6 +32,7 @@ pub view TopBar() {
       >
         <Icon name={icons.redo_2}/>
       </button>
+      <HelpButton/>
       <FavoriteButton/>
       <ShareButton/>
       <button class="primary" on.click={@is_splitting = true}>
