@@ -10,7 +10,7 @@
 
 body { background: radial-gradient(ellipse at 48% 40%, #2c2620, #141210 75%) fixed }
 
-.page { max-width: 112rem; margin-inline: auto; padding: 14px 24px 16px }
+.page { max-width: 112rem; margin-inline: auto; padding: 14px 24px 16px; background: none }
 
 main {
   display: grid;
@@ -31,12 +31,17 @@ main {
 
 @media (max-width: 640px) {
   .page { padding-inline: 12px }
-  main { grid-template: "center" "right" "left" / minmax(0, 1fr) }
+  main { grid-template: "center" / minmax(0, 1fr) }
+
+  /* The mutations stay next to the stone, and the favorites go last since they can run long. */
+  .left, .right { display: contents }
+  .left > * { order: 1 }
+  .right > :last-child { order: 2 }
 }
 
 main h2 { margin: 0 0 6px; font-size: 1.2rem; font-weight: 400; color: var(--limestone) }
 
-/* A tile is a button that shows a chip of stone, with a caption under it. */
+/* A tile is a button that shows a chip of stone, with a caption. */
 .chips { display: grid; grid-template-columns: repeat(3, minmax(0, 1fr)); gap: 8px }
 
 .tile { position: relative; display: block; width: 100%; padding: 0; transition: translate 0.15s, opacity 0.2s }
@@ -52,6 +57,8 @@ main h2 { margin: 0 0 6px; font-size: 1.2rem; font-weight: 400; color: var(--lim
   font-size: 0.72rem;
   line-height: 1.4;
 }
+
+.starters .tile span { position: static; display: block; margin-top: 4px; background: none; color: var(--muted-foreground); text-align: center }
 
 .stone-chip {
   display: block;

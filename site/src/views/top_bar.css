@@ -6,6 +6,10 @@ p { margin: 0; color: var(--muted-foreground) }
 
 .buttons { display: flex; flex-wrap: wrap; gap: 6px }
 
+@media (max-width: 1200px) {
+  hgroup { flex-direction: column }
+}
+
 @media (max-width: 640px) {
   .buttons { flex: 1; gap: 0 }
   .primary { margin-left: auto }
