@@ -52,8 +52,14 @@ fn toward(degrees: F64) -> Vector { vec2(degrees.to_radians().sin(), degrees.to_
 // The same outline, with the copy inside it mirrored.
 pub fn flipped(frame: Frame) -> Frame { Frame { ..frame, a: -frame.a, c: -frame.c } }
 
-// A new frame is a small side shoot. Each sprouts from its own spot, so none hides the one before.
-pub fn sprout(index: Int) -> Frame {
-  turn = if index % 2 == 0 { 75.0 } else { -75.0 }
-  Pose { y: 0.1 * F64(index), width: 0.2, height: 0.36, turn }.frame()
+// A new frame is a small side shoot. It takes the lowest free spot on the stem, so it hides no
+// other.
+pub fn sprout(others: [Frame]) -> Frame {
+  var spot = 4
+  loop {
+    turn = if spot % 2 == 0 { 75.0 } else { -75.0 }
+    shoot = Pose { y: 0.1 * F64(spot), width: 0.2, height: 0.36, turn }.frame()
+    if not others.has(shoot) { return shoot }
+    spot += 1
+  }
 }

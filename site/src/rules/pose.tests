@@ -12,3 +12,9 @@ test "a pose is read back from its frame" {
   expect pose.width.is_near(0.3, 0.001) and pose.height.is_near(0.5, 0.001)
   expect pose.is_flipped == is_flipped
 }
+
+test "a new frame hides no other, even after one has been removed" {
+  first = sprout([])
+  second = sprout([first])
+  expect second != first and sprout([second]) != second
+}

@@ -110,7 +110,8 @@ pub fn flip() {
 pub fn add_part() {
   if not @can_add { return }
   index = @settled.fern.parts.size
-  change(it => it.fern.parts.push(Part { frame: sprout(index) }))
+  frame = sprout(@settled.fern.frames())
+  change(it => it.fern.parts.push(Part { frame }))
   select(index)
 }
 
