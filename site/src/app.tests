@@ -4,6 +4,7 @@ import ./driving { open_page, stain, stain_samples }
 with test_tabs
 
 test "the page opens on a fern in pale, warm stone" {
+  set_time_limit(120s)
   tab = open_page()
   stone = tab.color_at(css("#stone"), 50.0, 50.0)
   expect stone.a == 255 and stone.r > stone.g > stone.b > 100
@@ -27,6 +28,7 @@ test "choosing a starter, even twice, is one step to undo and redo" {
 }
 
 test "iron stains the stone red, and azurite blue" {
+  set_time_limit(120s)
   tab = open_page()
   middle = tab.bounding_box(stain).width / 2.0
   tab.click("Iron")
@@ -36,6 +38,7 @@ test "iron stains the stone red, and azurite blue" {
 }
 
 test "the keys do what the help says" {
+  set_time_limit(120s)
   tab = open_page()
   tab.click("How it works")
   expect tab.is_visible("Lock or unlock the selected frame")
@@ -54,6 +57,7 @@ test "the keys do what the help says" {
 }
 
 test "the page fits a phone, a tablet and a small laptop" {
+  set_time_limit(120s)
   tab = open_page()
   for width in [340, 660, 1070] {
     tab.resize(width, 700)

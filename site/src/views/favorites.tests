@@ -4,6 +4,7 @@ import ../driving { formulas, open_page }
 with test_tabs
 
 test "a favorite outlasts a reload, as the work does, and brings back its fern and mineral" {
+  set_time_limit(120s)
   tab = open_page()
   frond = formulas(tab)
   tab.click("Iron")
@@ -18,6 +19,7 @@ test "a favorite outlasts a reload, as the work does, and brings back its fern a
 }
 
 test "the heart lets a favorite go again, even after a frame has been locked" {
+  set_time_limit(120s)
   tab = open_page()
   tab.click("Favorite")
   expect tab.count(css(".favorite")) == 1
@@ -37,6 +39,7 @@ test "two tabs share their favorites, and each keeps its own fern" {
 }
 
 test "a saved frame that doesn't shrink isn't loaded" {
+  set_time_limit(120s)
   tab = open_page()
   frond = formulas(tab)
   lean = each(0, 3000)

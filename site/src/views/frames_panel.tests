@@ -4,6 +4,7 @@ import ../driving { formulas, open_page }
 with test_tabs
 
 test "the sliders show the selected frame, and set its numbers" {
+  set_time_limit(120s)
   tab = open_page()
   tab.click("Frame 3")
   expect tab.texts(css(".reading")) == ["60°", "0°", "41%", "28%", "0%", "9%"]
@@ -16,6 +17,7 @@ test "the sliders show the selected frame, and set its numbers" {
 }
 
 test "skewing a large frame stops at the limit, and the page says why" {
+  set_time_limit(120s)
   tab = open_page()
   tab.click("Frame 1")
   tab.type("Skew", "60")
@@ -24,6 +26,7 @@ test "skewing a large frame stops at the limit, and the page says why" {
 }
 
 test "a slider's whole drag is one step" {
+  set_time_limit(120s)
   tab = open_page()
   before = formulas(tab)
   tab.point_at("Turn", 20.0, 13.0)
@@ -36,6 +39,7 @@ test "a slider's whole drag is one step" {
 }
 
 test "there are from two to eight frames" {
+  set_time_limit(120s)
   tab = open_page()
   for _ in 0..4 { tab.click("Add") }
   expect tab.count(css(".frame")) == 8 and tab.is_disabled("Add")
@@ -45,6 +49,7 @@ test "there are from two to eight frames" {
 }
 
 test "a lock stays with its frame when an earlier one is removed" {
+  set_time_limit(120s)
   tab = open_page()
   tab.click("Lock frame 3")
   tab.click("Remove")

@@ -6,7 +6,12 @@ import ../state/commands
 pub view HelpButton() {
   var is_open = false
 
-  <button class="ghost icon" aria-label="How it works" data-tip="How it works" on.click={@is_open = true}>
+  <button
+    class="ghost icon"
+    aria-label="How it works"
+    data-tip="How it works"
+    on.click={@is_open = true}
+  >
     <Icon name={icons.info}/>
   </button>
   if @is_open { <Help on.close={@is_open = false}/> }
@@ -16,7 +21,9 @@ view Help(on.close) {
   <dialog.Dialog class="help" aria-labelledby="help-title" on.close={on.close()}>
     <header>
       <h2 id="help-title">"Ferns made of ferns"</h2>
-      <button class="ghost icon" aria-label="Close" on.click={on.close()}><Icon name={icons.x}/></button>
+      <button class="ghost icon" aria-label="Close" on.click={on.close()}>
+        <Icon name={icons.x}/>
+      </button>
     </header>
     <p>
       "Water that seeps through limestone leaves dark stains, which are often taken for fossil ferns. "

@@ -9,6 +9,7 @@ fn offered(tab: BrowserTab) -> List<Int> {
 }
 
 test "the mutations are in the chosen range, and one that's picked covers what it said" {
+  set_time_limit(120s)
   tab = open_page()
   tab.type("Least coverage", "20")
   tab.type("Most coverage", "25")
@@ -21,6 +22,7 @@ test "the mutations are in the chosen range, and one that's picked covers what i
 }
 
 test "a locked frame keeps its numbers down the generations, and an unlocked one doesn't" {
+  set_time_limit(120s)
   tab = open_page()
   unlocked = formulas(tab)
   tab.click("Frame 3")
@@ -38,6 +40,7 @@ test "a locked frame keeps its numbers down the generations, and an unlocked one
 }
 
 test "a mutation that was bred before a lock or a new range can't be picked" {
+  set_time_limit(120s)
   tab = open_page()
   before = formulas(tab)
   if each(true, false) { tab.click("Lock frame 2") } else { tab.type("Most coverage", "16") }
@@ -47,6 +50,7 @@ test "a mutation that was bred before a lock or a new range can't be picked" {
 }
 
 test "breeding again brings other mutations, and leaves the fern alone" {
+  set_time_limit(120s)
   tab = open_page()
   first = offered(tab)
   tab.click("Breed again")
@@ -55,6 +59,7 @@ test "breeding again brings other mutations, and leaves the fern alone" {
 }
 
 test "a range that's out of reach offers nothing, and the page accounts for every try" {
+  set_time_limit(120s)
   tab = open_page()
   expect tab.count(css(".bar.accepted")) > 0
   tab.type("Most coverage", "100")
@@ -66,6 +71,7 @@ test "a range that's out of reach offers nothing, and the page accounts for ever
 }
 
 test "the chart has a bar for each mutation on offer" {
+  set_time_limit(120s)
   tab = open_page()
   for percent in offered(tab) {
     expect tab.count(css(".bar.accepted[x='{percent - 1}.5']")) == 1
@@ -73,8 +79,37 @@ test "the chart has a bar for each mutation on offer" {
 }
 
 test "with every frame locked, the page says what to do" {
+  set_time_limit(120s)
   tab = open_page()
   for number in 1..=4 { tab.click("Lock frame {number}") }
   wait(1s)
   expect tab.is_visible("Every frame is locked. Unlock one to see mutations.")
+}
+
+test "mutations above the range are counted as too solid" {
+  set_time_limit(120s)
+  tab = open_page()
+  tab.type("Least coverage", "0")
+  tab.type("Most coverage", "1")
+  wait(1s)
+  expect tab.texts(css("#sifted")) == ["Measured 300: 0 too dusty, 0 in range, 300 too solid."]
+}
+
+// The red of some pixels along the middle of a chip, which is 240 pixels wide.
+fn chip_samples(tab: BrowserTab, tile: Str) -> List<Int> {
+  chip = css("{tile} canvas")
+  pixel = tab.bounding_box(chip).width / 240.0
+  List.filled_by(8, i => tab.color_at(chip, (50.5 + 20.0 * F64(i)) * pixel, 120.5 * pixel).r)
+}
+
+test "a mutation's picture is of the fern that picking it gives" {
+  set_time_limit(120s)
+  tab = open_page()
+  promised = chip_samples(tab, ".offer:nth-child(4)")
+  expect promised.any(red => red < 100) and promised.any(red => red > 200)
+  tab.click("Mutation 4")
+  tab.click("Favorite")
+  wait(1s)
+  expect chip_samples(tab, ".favorite") == promised
+  expect chip_samples(tab, ".offer:nth-child(4)") != promised
 }

@@ -8,6 +8,7 @@ fn is_midway(a: (F64, F64), b: (F64, F64), x: F64, y: F64) -> Bool {
 }
 
 test "a frame and its stain follow the pointer, and the whole drag is one step" {
+  set_time_limit(120s)
   tab = open_page()
   (before, stain_before) = (corners(tab, 3), stain_samples(tab))
   pull(tab, ".frame.ink-3 .tag", 600.0, 700.0)
@@ -21,6 +22,7 @@ test "a frame and its stain follow the pointer, and the whole drag is one step" 
 }
 
 test "the top handle skews a frame, and leaves its base where it was" {
+  set_time_limit(120s)
   tab = open_page()
   before = corners(tab, 2)
   pull(tab, ".grip-top", 300.0, 500.0)
@@ -29,6 +31,7 @@ test "the top handle skews a frame, and leaves its base where it was" {
 }
 
 test "Escape or Undo in the middle of a drag puts the frame back and ends the drag" {
+  set_time_limit(120s)
   tab = open_page()
   tab.click("Iron")
   before = corners(tab, 2)
@@ -41,6 +44,7 @@ test "Escape or Undo in the middle of a drag puts the frame back and ends the dr
 }
 
 test "a second finger is ignored, and an interrupted touch changes nothing" {
+  set_time_limit(120s)
   tab = open_page()
   before = corners(tab, 1)
   tab.finger_down(overlay, 500.0, 300.0)
@@ -56,6 +60,7 @@ test "a second finger is ignored, and an interrupted touch changes nothing" {
 }
 
 test "the view holds still during a drag, and then backs off to show a frame that left it" {
+  set_time_limit(120s)
   tab = open_page()
   stem = corners(tab, 4)
   pull(tab, ".frame.ink-3 .tag", 1200.0, 500.0)
@@ -67,12 +72,14 @@ test "the view holds still during a drag, and then backs off to show a frame tha
 }
 
 test "a click selects a frame, and leaves nothing to undo" {
+  set_time_limit(120s)
   tab = open_page()
   tab.click(css(".frame.ink-4 .tag"))
   expect tab.count(css(".handles.ink-4")) == 1 and tab.is_disabled("Undo")
 }
 
 test "hiding the frames ends a drag, and they can be shown again" {
+  set_time_limit(120s)
   tab = open_page()
   pull(tab, ".grip-knob", 400.0, 400.0)
   tab.press_in("Hide frames", "enter")

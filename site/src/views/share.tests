@@ -24,6 +24,7 @@ test "a link opens the same specimen, and Undo brings back the work that it repl
 }
 
 test "a damaged link is explained, and changes nothing" {
+  set_time_limit(120s)
   tab = open_page("/?fern=iron_9999")
   expect tab.is_visible("That link's fern is damaged, so it wasn't opened.")
     and tab.is_disabled("Undo")

@@ -38,7 +38,11 @@ pub view Stage() {
   <section class="bench" aria-label="The stone">
     <div class="stage">
       <canvas id="stone" aria-hidden="true" on.mount={await paint_stone(element)}></canvas>
-      <canvas id="stain" role="img" aria-label="A fern of {studio.specimen.mineral.name} on limestone"></canvas>
+      <canvas
+        id="stain"
+        role="img"
+        aria-label="A fern of {studio.specimen.mineral.name} on limestone"
+      ></canvas>
       if @shows_frames { <Overlay/> }
       if replay.is_playing { <Trail/> }
     </div>
@@ -50,7 +54,9 @@ pub view Stage() {
       </button>
       <button class="ghost" on.click={toggle_frames()}>
         <Icon name={if @shows_frames { icons.eye_off } else { icons.eye }}/>
-        <span class="wording">if @shows_frames { "Hide frames" } else { "Show frames" }</span>
+        <span class="wording">
+          if @shows_frames { "Hide frames" } else { "Show frames" }
+        </span>
       </button>
     </div>
   </section>
@@ -59,7 +65,13 @@ pub view Stage() {
 // A quick draft keeps up with a drag, and a sharp picture follows once things are still.
 fn paint_stain(canvas: HTMLCanvasElement, replayed_hops: Int?) {
   Specimen { fern, mineral } = studio.specimen
-  draft = Exposure { camera: lens.camera, width: draft_side, height: draft_side, hops: u32(replayed_hops else draft_hops) }
+  draft = Exposure {
+    camera: lens.camera,
+    width: draft_side,
+    height: draft_side,
+    hops: u32(replayed_hops else draft_hops),
+  }
+
   show_pixels(canvas, engine.stain_pixels(fern, mineral, draft), draft_side)
   if replayed_hops is not none { return }
 

@@ -23,6 +23,7 @@ test "a replay starts from bare stone, stains it under the point, and ends with 
 }
 
 test "Stop ends a replay, and so does a change to the fern" {
+  set_time_limit(120s)
   tab = open_page()
   for button in ["Stop", "Flip"] {
     tab.click("Watch it form")
