@@ -36,6 +36,11 @@ pub spec fn is_mirrored(slab: Bitmap) -> Bool {
 fn opened(half: Bitmap) -> Bitmap {
   claim result.width == 2 * half.width and result.height == half.height
   claim is_mirrored(result)
+  claim every y in 0..half.height {
+    every x in 0..half.width {
+      result.pixels[y * result.width + x] == half.pixels[y * half.width + x]
+    }
+  }
 
   width = 2 * half.width
   pixels = List.filled_by(

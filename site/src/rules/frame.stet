@@ -63,7 +63,7 @@ pub spec fn squared_length(x: Int, y: Int) -> Int { x * x + y * y }
 // Whichever way a line (x, y) points, its copy in a frame is at most 95% as long.
 pub proof fn shrinks_every_line(frame: Frame, x: Int, y: Int) {
   claim squared_length(frame.a * x + frame.b * y, frame.c * x + frame.d * y)
-    <= longest * longest * squared_length(x, y)
+    <= 9_500 * 9_500 * squared_length(x, y)
 
   form_is_nonnegative(
     longest * longest - squared_length(frame.a, frame.c),
@@ -76,6 +76,11 @@ pub proof fn shrinks_every_line(frame: Frame, x: Int, y: Int) {
 
 // Takes a point of the whole picture to the same spot in this frame's copy.
 pub fn Frame.carry(self, point: Point) -> Point {
+  // The point stays in reach by itself. It's never clamped, and nothing overflows.
+  claim result.x == (@a * point.x + @b * point.y) / 10_000 + @e * 100
+  claim result.y == (@c * point.x + @d * point.y) / 10_000 + @f * 100
+  claim never panics
+
   x = @a * point.x + @b * point.y
   y = @c * point.x + @d * point.y
   (root_x, root_y) = (@e * (point_unit / unit), @f * (point_unit / unit))
