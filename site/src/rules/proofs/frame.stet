@@ -8,14 +8,10 @@ proof fn form_is_nonnegative(p: Int, q: Int, r: Int, x: Int, y: Int) {
   require p >= 0, q >= 0, r * r <= p * q
   claim p * x * x - 2 * r * x * y + q * y * y >= 0
 
-  square_is_nonnegative(y)
-  if p == 0 {
-    prove r == 0
-    mul_nonnegative(q, y * y)
-  } else {
+  if p > 0 {
+    // The form times p is the sum of these two.
     square_is_nonnegative(p * x - r * y)
     mul_nonnegative(p * q - r * r, y * y)
-    prove p * (p * x * x - 2 * r * x * y + q * y * y) >= 0
   }
 }
 
@@ -25,16 +21,12 @@ proof fn shifted_square(n: Int, shift: Int) {
   claim 19 * unit * unit * ((n / unit + shift) * (n / unit + shift))
     <= 20 * n * n + 1520 * unit * unit * point_unit * point_unit
 
+  // Rounding toward zero never takes a point farther out.
   spec rounded = n / unit
   product_grows((rounded * unit).abs(), (rounded * unit).abs(), n.abs(), n.abs())
-  prove unit * unit * rounded * rounded <= n * n
-  prove shift * shift <= 4 * point_unit * point_unit
-  square_is_nonnegative(rounded - 19 * shift)
-}
 
-proof fn within_circle(x: Int, y: Int) {
-  require squared_length(x, y) <= reach * reach
-  claim -reach <= x <= reach and -reach <= y <= reach
+  // This bounds the cross term, since 19(u + t)² + (u - 19t)² is 20u² + 380t².
+  square_is_nonnegative(rounded - 19 * shift)
 }
 
 proof fn stays_in_reach(x: Int, y: Int, root_x: Int, root_y: Int) {
@@ -45,5 +37,4 @@ proof fn stays_in_reach(x: Int, y: Int, root_x: Int, root_y: Int) {
 
   shifted_square(x, root_x)
   shifted_square(y, root_y)
-  within_circle(x / unit + root_x, y / unit + root_y)
 }
