@@ -1,5 +1,6 @@
 // The mutations on offer, which are bred afresh whenever anything that they depend on changes.
 import worker
+import widgets/toasts
 import ../engine
 import ../rules/brood { Brood, Range, usual_range }
 import ../rules/mutation { Wildness }
@@ -20,6 +21,9 @@ task keep_breeding {
   await sleep(60ms)
   (parent, wanted, how_wild, chance) = (studio.settled.fern, @range, @wildness, @seed)
   @latest = await worker.run(() => engine.brood_of(parent, wanted, how_wild, chance))
+  if @latest is none {
+    toasts.show("No mutations could be bred. Check your connection.")
+  }
 }
 
 fn new_seed() -> Int { Random.below(1 << 30) }
