@@ -113,3 +113,14 @@ test "a mutation's picture is of the fern that picking it gives" {
   expect chip_samples(tab, ".favorite") == promised
   expect chip_samples(tab, ".offer:nth-child(4)") != promised
 }
+
+test "wild mutations fall outside the range more than gentle ones" {
+  set_time_limit(120s)
+  tab = open_page()
+  tab.click("Gentle")
+  wait(1s)
+  gentle = tab.count(css(".bar:not(.accepted)"))
+  tab.click("Wild")
+  wait(1s)
+  expect tab.count(css(".bar:not(.accepted)")) > gentle
+}

@@ -90,3 +90,18 @@ test "hiding the frames ends a drag, and they can be shown again" {
   tab.point_at(overlay, 500.0, 200.0)
   expect corners(tab, 2) == shown
 }
+
+test "the side handle moves a frame's corner, and leaves its top where it was" {
+  set_time_limit(120s)
+  tab = open_page()
+  before = corners(tab, 2)
+  pull(tab, ".grip-side", 600.0, 720.0)
+  after = corners(tab, 2)
+  expect after[1].0.is_near(600.0, 2.0) and after[1].1.is_near(720.0, 2.0)
+  expect is_midway(
+    after[2],
+    after[3],
+    (before[2].0 + before[3].0) / 2.0,
+    (before[2].1 + before[3].1) / 2.0,
+  )
+}

@@ -15,7 +15,11 @@ test "a replay starts from bare stone, stains it under the point, and ends with 
   tab.click("Watch it form")
   expect stain_samples(tab).all(opacity => opacity < 20)
   wait(1500ms)
-  expect tab.count(css(".landing")) == 3 and tab.has_text(css("#hops"), "Hop 3,")
+  expect tab.count(css(".landing")) == 3
+  frame = [1, 2, 3, 4].first_where(number => tab.count(css(".point.ink-{number}")) == 1)
+    else panic("the point has no ink")
+  expect tab.texts(css("#hops")) == ["Hop 3, to the same spot in frame {frame}"]
+  expect tab.count(css(".selected.ink-{frame}")) == 1
   expect tab.color_at(stain, width * point_position(tab, "cx"), width * point_position(tab, "cy")).a
     > 150
   wait(12s)
