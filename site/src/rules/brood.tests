@@ -1,3 +1,4 @@
+import ./judged { dust, fern_of, open_spiral, ragged_blot, slanted_bar, smudge, twig, upright_bar }
 import ./starters { Starter }
 
 test "every starter is in the usual range, and has a full brood of different offspring" {
@@ -5,6 +6,15 @@ test "every starter is in the usual range, and has a full brood of different off
   expect usual_range.has(coverage(parent))
   brood = breed(parent, usual_range, :bold, 1)
   expect Set.of(brood.offspring.map(child => child.fern)).size == 9
+}
+
+test "a smudge, a ragged blot and a solid bar are above the usual range" {
+  expect coverage(fern_of(each(smudge, ragged_blot, upright_bar, slanted_bar))) > usual_range.high
+}
+
+test "dust is below the usual range, but an open spiral and a twig are in it" {
+  expect coverage(fern_of(dust)) < usual_range.low
+  expect usual_range.has(coverage(fern_of(each(open_spiral, twig))))
 }
 
 test "a range includes both of its ends" {

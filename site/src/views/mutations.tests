@@ -1,5 +1,6 @@
 import test_tabs { BrowserTab, css, wait }
 import ../driving { formulas, open_page }
+import ../rules/judged { ragged_blot }
 
 with test_tabs
 
@@ -93,6 +94,22 @@ test "mutations above the range are counted as too solid" {
   tab.type("Most coverage", "1")
   wait(1s)
   expect tab.texts(css("#sifted")) == ["Measured 300: 0 too dusty, 0 in range, 300 too solid."]
+}
+
+test "a blot's mutations aren't offered until the range is widened for blobs" {
+  set_time_limit(120s)
+  tab = open_page("/?fern={ragged_blot}")
+  tab.click("Gentle")
+  wait(1s)
+  expect offered(tab).is_empty()
+  expect tab.texts(css("#sifted")) == ["Measured 300: 0 too dusty, 0 in range, 300 too solid."]
+
+  tab.click("Bold")
+  tab.type("Least coverage", "0")
+  tab.type("Most coverage", "100")
+  wait(1s)
+  expect offered(tab).size == 9
+  expect tab.texts(css("#sifted")) == ["Measured 48: 0 too dusty, 48 in range, 0 too solid."]
 }
 
 // The red of some pixels along the middle of a chip, which is 240 pixels wide.
