@@ -1,5 +1,12 @@
+import vectors { vec2 }
+import ./fern { Part }
 import ./judged { dust, fern_of, open_spiral, ragged_blot, slanted_bar, smudge, twig, upright_bar }
+import ./pose { Pose }
+import ./samples { filled, scattered_copies }
+import ./shape { Shape }
 import ./starters { Starter }
+
+type Degrees = Int where 0 <= it < 360
 
 test "every starter is in the usual range, and has a full brood of different offspring" {
   parent = each(Starter.all).fern()
@@ -15,6 +22,49 @@ test "a smudge, a ragged blot and a solid bar are above the usual range" {
 test "dust is below the usual range, but an open spiral and a twig are in it" {
   expect coverage(fern_of(dust)) < usual_range.low
   expect usual_range.has(coverage(fern_of(each(open_spiral, twig))))
+}
+
+test "any solid bar up to eight times as long as it's wide is above the usual range" (
+  seed: Int,
+  turn: Degrees,
+) {
+  var rng = random.new(seed)
+  height = 0.1 + 2.0 * rng.float()
+  bar = Pose { width: height / (1.0 + 7.0 * rng.float()), height, turn: F64(turn) }
+  expect coverage(filled(bar.shape())) > usual_range.high
+}
+
+// Together the copies have over twice the picture's area, so they pile up into a ragged blot.
+test "any heap of large copies is above the usual range" (seed: Int) {
+  (count, size) = each((4, 0.75), (6, 0.94), (8, 0.6))
+  expect coverage(scattered_copies(count, size, seed)) > usual_range.high
+}
+
+// End to end, the copies wouldn't reach across the picture, so the stain falls apart into grains.
+test "any scatter of small copies is below the usual range" (seed: Int) {
+  count = each(2, 4, 8)
+  expect coverage(scattered_copies(count, 0.9 / F64(count), seed)) < usual_range.low
+}
+
+// The same picture, turned about its root.
+fn turned(fern: Fern, degrees: F64) -> Fern {
+  spin = vec2(degrees.to_radians().cos(), degrees.to_radians().sin())
+  parts = fern.frames().map(frame => {
+    Shape { root, across, up } = Shape.of(frame)
+    shape = Shape {
+      root: root.rotate(spin),
+      across: (across * spin.x - up * spin.y).rotate(spin),
+      up: (across * spin.y + up * spin.x).rotate(spin),
+    }
+
+    Part { frame: shape.nearest_frame() }
+  })
+
+  Fern { parts }
+}
+
+test "a starter is in the usual range at any slant" (turn: Degrees) {
+  expect usual_range.has(coverage(turned(each(Starter.all).fern(), F64(turn))))
 }
 
 test "a range includes both of its ends" {
