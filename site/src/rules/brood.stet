@@ -13,7 +13,8 @@ const most_tries = 300
 
 pub data Range { low: Percent, high: Percent }
 
-pub const usual_range = Range { low: 15, high: 40 }
+// The starters read from about 25% to 75%. Clumped dust reaches 16%, and a smudge reads over 90%.
+pub const usual_range = Range { low: 20, high: 80 }
 
 pub data Offspring { fern: Fern, coverage: Percent }
 

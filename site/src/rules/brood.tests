@@ -46,6 +46,10 @@ test "any scatter of small copies is below the usual range" (seed: Int) {
   expect coverage(scattered_copies(count, 0.9 / F64(count), seed)) < usual_range.low
 }
 
+test "dust whose grains clump together is still below the usual range" {
+  expect coverage(scattered_copies(4, 0.225, 426176250)) < usual_range.low
+}
+
 // The same picture, turned about its root.
 fn turned(fern: Fern, degrees: F64) -> Fern {
   spin = vec2(degrees.to_radians().cos(), degrees.to_radians().sin())
@@ -68,8 +72,8 @@ test "a starter is in the usual range at any slant" (turn: Degrees) {
 }
 
 test "a range includes both of its ends" {
-  brood = breed(Starter.frond.fern(), Range { low: 28, high: 28 }, :gentle, 1)
-  expect not brood.offspring.is_empty() and brood.offspring.all(child => coverage(child.fern) == 28)
+  brood = breed(Starter.frond.fern(), Range { low: 72, high: 72 }, :gentle, 1)
+  expect not brood.offspring.is_empty() and brood.offspring.all(child => coverage(child.fern) == 72)
 }
 
 test "a range that no mutation reaches gets no offspring" {

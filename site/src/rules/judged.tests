@@ -8,10 +8,13 @@ pub const ragged_blot = "manganese_4836.2146.-3959.6439.28.4298_-2679.-5417.2433
 pub const upright_bar = "manganese_5000.0.0.5000.-600.0_5000.0.0.5000.600.0_5000.0.0.5000.-600.5000_5000.0.0.5000.600.5000"
 pub const slanted_bar = "manganese_5000.0.0.5000.0.0_5000.0.0.5000.850.-850_5000.0.0.5000.3500.3500_5000.0.0.5000.4350.2650"
 
-pub const dust = "manganese_2000.0.0.2000.0.0_2000.0.0.2000.8000.0_2000.0.0.2000.0.8000_2000.0.0.2000.8000.8000"
+pub const dust =
+  "manganese_2000.0.0.2000.0.0_2000.0.0.2000.8000.0_2000.0.0.2000.0.8000_2000.0.0.2000.8000.8000"
 
 // These are sparse, but they're ferns.
 pub const open_spiral = "manganese_8972.2609.-2825.9003.0.2350_-998.-342.994.3601.-111.3851_363.681.-64.434.-52.780_-102.-110.6.2221.-2.57"
 pub const twig = "manganese_-6827.-66.-76.7260.0.2730_2334.-2705.2405.3221.17.2812_17.6555.-2814.-302.-32.384_26.-2461.1002.-49.-34.285_180.194.-20.2944.1.4"
 
-pub fn fern_of(code: Str) -> Fern { link_code.decode(code)?.fern else panic("that code is damaged") }
+pub fn fern_of(code: Str) -> Fern {
+  link_code.decode(code)?.fern else panic("that code is damaged")
+}

@@ -28,6 +28,13 @@ pub fn filled(shape: Shape) -> Fern {
 // Copies that are rooted at random, and turned any way.
 pub fn scattered_copies(count: Int, size: F64, seed: Int) -> Fern {
   var rng = random.new(seed)
-  poses = List.filled_by(count, _ => Pose { x: rng.float(), y: rng.float(), width: size, height: size, turn: 360.0 * rng.float() })
+  poses = List.filled_by(count, _ => Pose {
+    x: rng.float(),
+    y: rng.float(),
+    width: size,
+    height: size,
+    turn: 360.0 * rng.float(),
+  })
+
   Fern { parts: poses.map(pose => Part { frame: pose.frame() }) }
 }

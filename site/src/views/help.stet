@@ -38,8 +38,8 @@ view Help(on.close) {
     <p>
       <strong>"Breed it. "</strong>
       "Pick a mutation, and then one of its own. Lock the frames that you want to keep. Only those "
-      "mutations whose coverage is in your range are offered. Coverage is the share of a fine grid "
-      "that's stained, in the smallest square around the fern."
+      "mutations whose coverage is in your range are offered. Coverage is the share of the stain "
+      "that's solid, with no bare stone right beside it. Darker parts count for more."
     </p>
     <p>
       <strong>"Split it. "</strong>

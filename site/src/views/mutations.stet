@@ -45,7 +45,7 @@ view Offer(index: Int) {
     <button
       class="plain tile offer"
       aria-label="Mutation {index + 1}"
-      aria-description="It covers {child.coverage}%."
+      aria-description="It's {child.coverage}% solid."
       aria-disabled={not nursery.is_current}
       on.click={if event.click_count < 2 { nursery.adopt(index) }}
     >

@@ -1,6 +1,6 @@
 import test_tabs { BrowserTab, css, wait }
 import ../driving { formulas, open_page }
-import ../rules/judged { ragged_blot }
+import ../rules/judged { ragged_blot, upright_bar }
 
 with test_tabs
 
@@ -12,14 +12,15 @@ fn offered(tab: BrowserTab) -> List<Int> {
 test "the mutations are in the chosen range, and one that's picked covers what it said" {
   set_time_limit(120s)
   tab = open_page()
-  tab.type("Least coverage", "20")
-  tab.type("Most coverage", "25")
+  tab.type("Least coverage", "60")
+  tab.type("Most coverage", "65")
   wait(1s)
   percents = offered(tab)
-  expect percents.size == 9 and percents.all(percent => 20 <= percent <= 25)
-  expect tab.is_visible("Offer 20% to 25%")
+  expect percents.size == 9 and percents.all(percent => 60 <= percent <= 65)
+  expect tab.is_visible("Offer 60% to 65%")
+  expect tab.attribute("Mutation 5", "aria-description") == "It's {percents[4]}% solid."
   tab.click("Mutation 5")
-  expect tab.texts(css("#own-coverage")) == ["Your fern covers {percents[4]}% of its square."]
+  expect tab.texts(css("#own-coverage")) == ["Your fern is {percents[4]}% solid."]
 }
 
 test "a locked frame keeps its numbers down the generations, and an unlocked one doesn't" {
@@ -44,7 +45,7 @@ test "a mutation that was bred before a lock or a new range can't be picked" {
   set_time_limit(120s)
   tab = open_page()
   before = formulas(tab)
-  if each(true, false) { tab.click("Lock frame 2") } else { tab.type("Most coverage", "16") }
+  if each(true, false) { tab.click("Lock frame 2") } else { tab.type("Most coverage", "21") }
   expect offered(tab).is_empty()
   tab.press_in("Mutation 1", "enter")
   expect formulas(tab) == before
@@ -64,7 +65,7 @@ test "a range that's out of reach offers nothing, and the page accounts for ever
   tab = open_page()
   expect tab.count(css(".bar.accepted")) > 0
   tab.type("Most coverage", "100")
-  tab.type("Least coverage", "95")
+  tab.type("Least coverage", "100")
   wait(1s)
   expect tab.count(css(".offer")) == 0 and tab.count(css(".bar.accepted")) == 0
   expect tab.is_visible("No mutation fell in your range. Widen it, or try wilder ones.")
@@ -94,6 +95,13 @@ test "mutations above the range are counted as too solid" {
   tab.type("Most coverage", "1")
   wait(1s)
   expect tab.texts(css("#sifted")) == ["Measured 300: 0 too dusty, 0 in range, 300 too solid."]
+}
+
+test "a solid bar reads above the range that the page opens with" {
+  set_time_limit(120s)
+  tab = open_page("/?fern={upright_bar}")
+  expect tab.texts(css("#own-coverage")) == ["Your fern is 90% solid."]
+  expect tab.is_visible("Offer 20% to 80%")
 }
 
 test "a blot's mutations aren't offered until the range is widened for blobs" {

@@ -21,7 +21,7 @@ pub view Sieve() {
   <section aria-labelledby="coverage-title">
     <header>
       <h2 id="coverage-title">"Coverage"</h2>
-      <p class="hint" id="own-coverage">"Your fern covers {@own_coverage}% of its square."</p>
+      <p class="hint" id="own-coverage">"Your fern is {@own_coverage}% solid."</p>
     </header>
     <Chart own_coverage={@own_coverage}/>
     <range_slider.Slider

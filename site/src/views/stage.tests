@@ -30,5 +30,5 @@ test "a known fern is drawn where its frames are, and measures what it should" {
   }
 
   for (x, y) in [(700.0, 300.0), (380.0, 620.0)] { expect opacity_near(tab, x, y) == 0 }
-  expect tab.texts(css("#own-coverage")) == ["Your fern covers 16% of its square."]
+  expect tab.texts(css("#own-coverage")) == ["Your fern is 0% solid."]
 }
