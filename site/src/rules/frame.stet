@@ -39,7 +39,11 @@ pub fn Point.root() -> Point { Point { x: 0, y: 0 } }
 // Returns none if the frame wouldn't shrink, or if its root is too far out.
 pub fn Frame.exactly(a: Int, b: Int, c: Int, d: Int, e: Int, f: Int) -> Frame? {
   claim if result is some(frame) { frame.numbers() == [a, b, c, d, e, f] }
+  claim (result is not none)
+    == (shrinks_all_lines(a, b, c, d) and -20_000 <= e <= 20_000 and -20_000 <= f <= 20_000)
+  claim never panics
 
+  proof the_test_is_exact(a, b, c, d)
   if not shrinks(try Factor.of(a), try Factor.of(b), try Factor.of(c), try Factor.of(d)) {
     return none
   }
@@ -60,10 +64,20 @@ pub fn shrinks(a: Factor, b: Factor, c: Factor, d: Factor) -> Bool {
 
 pub spec fn squared_length(x: Int, y: Int) -> Int { x * x + y * y }
 
+// Whether the line (x, y) keeps at most 95% of its length.
+pub spec fn shrinks_line(a: Int, b: Int, c: Int, d: Int, x: Int, y: Int) -> Bool {
+  squared_length(a * x + b * y, c * x + d * y) <= 9_500 * 9_500 * squared_length(x, y)
+}
+
+pub spec fn shrinks_all_lines(a: Int, b: Int, c: Int, d: Int) -> Bool {
+  every x: Int {
+    every y: Int { shrinks_line(a, b, c, d, x, y) }
+  }
+}
+
 // Whichever way a line (x, y) points, its copy in a frame is at most 95% as long.
 pub proof fn shrinks_every_line(frame: Frame, x: Int, y: Int) {
-  claim squared_length(frame.a * x + frame.b * y, frame.c * x + frame.d * y)
-    <= 9_500 * 9_500 * squared_length(x, y)
+  claim shrinks_line(frame.a, frame.b, frame.c, frame.d, x, y)
 
   form_is_nonnegative(
     longest * longest - squared_length(frame.a, frame.c),

@@ -15,6 +15,46 @@ proof fn form_is_nonnegative(p: Int, q: Int, r: Int, x: Int, y: Int) {
   }
 }
 
+proof fn the_test_is_exact(a: Int, b: Int, c: Int, d: Int) {
+  claim passes_the_test(a, b, c, d) == shrinks_all_lines(a, b, c, d)
+
+  if passes_the_test(a, b, c, d) {
+    prove every x: Int {
+      every y: Int { shrinks_line(a, b, c, d, x, y) }
+    } by {
+      shrinks_every_line(Frame { a, b, c, d, e: 0, f: 0 }, x, y)
+    }
+  } else {
+    some_line_is_too_long(a, b, c, d)
+  }
+}
+
+spec fn passes_the_test(a: Int, b: Int, c: Int, d: Int) -> Bool {
+  max(max(a.abs(), b.abs()), max(c.abs(), d.abs())) <= longest and shrinks(a, b, c, d)
+}
+
+proof fn some_line_is_too_long(a: Int, b: Int, c: Int, d: Int) {
+  require not passes_the_test(a, b, c, d)
+  claim not shrinks_all_lines(a, b, c, d)
+
+  spec p = longest * longest - squared_length(a, c)
+  spec q = longest * longest - squared_length(b, d)
+  spec r = a * b + c * d
+  spec line = where_form_is_negative(p, q, r)
+  prove not shrinks_line(a, b, c, d, line.0, line.1)
+}
+
+spec fn where_form_is_negative(p: Int, q: Int, r: Int) -> (Int, Int) {
+  opaque
+
+  require p < 0 or q < 0 or r * r > p * q
+  claim p * result.0 * result.0 - 2 * r * result.0 * result.1 + q * result.1 * result.1 < 0
+
+  if p < 0 { return (1, 0) }
+  if q < 0 { return (0, 1) }
+  if p > 0 { (r, p) } else { (q + 1, r) }
+}
+
 // Along one axis, this is how far out a rounded point can be once it has been moved by `shift`.
 proof fn shifted_square(n: Int, shift: Int) {
   require -2 * point_unit <= shift <= 2 * point_unit
