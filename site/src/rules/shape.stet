@@ -1,7 +1,9 @@
 // Hands and mutations work on a frame's shape, which can be anything at all. The only way back to
 // a frame is `Shape.nearest_frame`, which holds it to the limits.
 import vectors { vec2 }
-import ./frame { Frame, farthest, longest, unit }
+import ./frame { Frame, farthest, longest, shrinks, squared_length, unit }
+
+part proofs/shape
 
 // These are measured in sides of the whole picture, with y pointing up. The picture itself is the
 // square from (-0.5, 0) to (0.5, 1), so that a frond turns about the spot where it's attached.
@@ -48,20 +50,57 @@ pub fn Shape.stretch(self) -> F64 {
 
 // Squeezes only the directions that are too long, so a handle slides along the limit.
 fn Shape.squeezed(self) -> Shape {
+  claim if @is_ordinary() { result.rounded() is not none }
+
   (turned, mirrored) = @squares()
-  most = min(turned.length() + mirrored.length(), safe_stretch)
-  least = (turned.length() - mirrored.length()).clamp(-safe_stretch, safe_stretch)
-  new_turned = turned.normalize_or_zero() * ((most + least) / 2.0)
-  new_mirrored = mirrored.normalize_or_zero() * ((most - least) / 2.0)
-  Shape {
-    root: @root,
-    across: new_turned + new_mirrored,
-    up: (new_turned - new_mirrored).perpendicular(),
+  (turned_side, mirrored_side) = squeezed_sides(turned.length(), mirrored.length())
+  (new_turned, new_mirrored) = (resized(turned, turned_side), resized(mirrored, mirrored_side))
+
+  prove if @is_ordinary() {
+    from_squares(@root, new_turned, new_mirrored).rounded() is not none
+  } by {
+    short_squares_make_a_frame(@root, new_turned, new_mirrored, turned_side, mirrored_side)
   }
+
+  from_squares(@root, new_turned, new_mirrored)
+}
+
+fn squeezed_sides(turned: F64, mirrored: F64) -> (F64, F64) {
+  claim if 0.0 <= turned <= 1e10 and 0.0 <= mirrored <= 1e10 { are_short(result.0, result.1) }
+
+  most = min(turned + mirrored, safe_stretch)
+  least = (turned - mirrored).clamp(-safe_stretch, safe_stretch)
+  ((most + least) / 2.0, (most - least) / 2.0)
+}
+
+fn resized(base: Vector, length: F64) -> Vector {
+  claim if is_ordinary(base) and -1e-9 <= length <= 0.95 { is_no_longer(result, length) }
+
+  // So short a base points nowhere, and its length may be mostly rounding error.
+  if base.length() < 1e-12 { return vec2(0.0, 0.0) }
+  direction = base.normalize_or_zero()
+  prove if is_ordinary(base) { direction.x.abs() <= 1.001 and direction.y.abs() <= 1.001 }
+
+  proof scaled(direction.x, direction.y, length)
+  direction * length
+}
+
+fn from_squares(root: Vector, turned: Vector, mirrored: Vector) -> Shape {
+  Shape { root, across: turned + mirrored, up: (turned - mirrored).perpendicular() }
 }
 
 pub fn Shape.nearest_frame(self) -> Frame {
   @rounded() else @squeezed().rounded() else panic("a squeezed shape shrinks")
+}
+
+// So that panic isn't reached, however a shape is stretched and wherever its root is.
+pub proof fn every_ordinary_shape_has_a_frame(shape: Shape) {
+  claim if shape.is_ordinary() { shape.nearest_frame() returns _ }
+}
+
+// Its sides are numbers, and reach no more than a billion pictures along either axis.
+pub spec fn Shape.is_ordinary(self) -> Bool {
+  @across.x.abs() <= 1e9 and @across.y.abs() <= 1e9 and @up.x.abs() <= 1e9 and @up.y.abs() <= 1e9
 }
 
 fn Shape.rounded(self) -> Frame? {
@@ -76,5 +115,7 @@ fn Shape.rounded(self) -> Frame? {
 }
 
 fn units(length: F64) -> Int {
+  claim if length.abs() <= 1.95 { (F64(result) - length * 10_000.0).abs() <= 0.500_001 }
+
   (length * F64(unit)).round().to_int_clamped(-farthest, farthest)
 }

@@ -27,6 +27,12 @@ test "any shape is squeezed to the limit and no further" (a: i16, b: i16, c: i16
   expect measured_stretch(Shape.of(wanted.nearest_frame())).is_near(expected, 0.001)
 }
 
+test "a huge square is squeezed to a square, however slightly it's skewed" {
+  (side, lean) = (each(1.0, 1e9), each(0.0, 1e-200, 3.2e-162, 1e-12, 1e-11))
+  expect shape_of(side, lean, lean, side).nearest_frame().numbers() == [9498, 0, 0, 9498, 0, 0]
+  expect shape_of(-side, lean, -lean, side).nearest_frame().numbers() == [-9498, 0, 0, 9498, 0, 0]
+}
+
 test "a shape that's too tall keeps its width, and its flip" {
   expect shape_of(0.3, 0.0, 0.0, 2.0).nearest_frame().numbers() == [3000, 0, 0, 9498, 0, 0]
   expect shape_of(-0.3, 0.0, 0.0, 2.0).nearest_frame().numbers() == [-3000, 0, 0, 9498, 0, 0]
