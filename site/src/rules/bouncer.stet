@@ -1,6 +1,6 @@
 // The point that draws a fern, by hopping again and again into a frame that's picked at random.
 import random
-import ./fern { Fern }
+import ./fern { Fern, most_parts }
 import ./frame { Frame, Point }
 
 // After this many hops, the point is on the fern to well within a pixel, wherever it began.
@@ -9,14 +9,18 @@ const settling_hops = 300
 const tickets_to_share = 1000
 
 pub type Bouncer {
-  frames: List<Frame>,
+  pub readonly frames: List<Frame>,
   tickets: List<u8>,  // Each hop draws one of these, which is the index of a frame.
   rng: random.Rng,
   pub readonly point: Point,
 }
+  claim not @tickets.is_empty() and every index in @tickets { index < @frames.size }
 
 // The seed is fixed, so that a fern looks and measures the same each time.
 pub fn Bouncer.new(fern: Fern) -> Bouncer {
+  claim result.frames == fern.frames()
+  claim never panics
+
   frames = fern.frames()
   var bouncer = Bouncer {
     tickets: tickets_for(frames),
@@ -31,6 +35,11 @@ pub fn Bouncer.new(fern: Fern) -> Bouncer {
 
 // Returns the index of the frame that the point hopped into.
 pub fn Bouncer.hop(edit self) -> ignorable Int {
+  claim @frames == old @frames
+  claim 0 <= result < @frames.size and @point == @frames[result].carry(old @point)
+  claim never panics
+  claim terminates
+
   index = Int(@tickets[@rng.below(@tickets.size)])
   @point = @frames[index].carry(@point)
   index
@@ -45,6 +54,11 @@ pub fn tip_of(frame: Frame) -> Point {
 
 // A larger frame has more stone to stain, so it gets more tickets. Every frame gets at least one.
 fn tickets_for(frames: [Frame]) -> List<u8> {
+  require frames.size <= most_parts
+  claim every index in result { index < frames.size }
+  claim every index in 0..frames.size { result.has(u8(index)) }
+  claim never panics
+
   total = frames.sum(weight)
   var tickets = List<u8>()
   for index, frame in frames {
@@ -56,6 +70,8 @@ fn tickets_for(frames: [Frame]) -> List<u8> {
 
 // A stem has next to no area, so its length counts for a little too.
 fn weight(frame: Frame) -> Int {
+  claim 0 < result <= 1_000_000_000
+
   [a, b, c, d, _, _] = frame.numbers()
   (a * d - b * c).abs() + (a * a + b * b + c * c + d * d) / 16 + 400_000
 }

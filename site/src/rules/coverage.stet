@@ -2,7 +2,7 @@
 // stone beside every leaflet, and a blob has it only around its rim. The stone that's farther off
 // doesn't count, or a long or slanted blob would pass for a fern.
 import ./bouncer { Bouncer, tip_of }
-import ./bounds { Bounds, spot_of }
+import ./bounds { Bounds, are_in_reach, spot_of }
 import ./fern { Fern }
 import ./shape { Vector }
 
@@ -19,6 +19,9 @@ pub type Percent = Int where 0 <= it <= 100
 // Chance seldom takes the point right to a tip, so those are added, or the square would be too
 // small.
 pub fn landings(fern: Fern) -> List<Vector> {
+  claim result.size == fern.parts.size + 54_000 and are_in_reach(result)
+  claim never panics
+
   var bouncer = Bouncer(fern)
   var spots = fern.parts.map(part => spot_of(tip_of(part.frame)))
   for _ in 0..hops {
