@@ -1,5 +1,8 @@
+import ./judged { fern_of, open_spiral, ragged_blot, smudge, twig }
 import ./pose { Pose }
 import ./samples { filled, solid_square, triangle, upright_copies }
+import ./shape { Shape }
+import ./starters { Starter }
 
 test "a square is solid but for its rim, however small it is" {
   // 94 by 94 cells are inside the rim, and 2.3% of those are beside one that's missed by chance,
@@ -32,3 +35,49 @@ test "dust and specks cover nothing" {
 }
 
 test "Sierpinski's triangle has bare stone beside every cell" { expect coverage(triangle()) == 0 }
+
+test "the landings are each frame's tip, and then the point's hops" (fern: Fern) {
+  spots = landings(fern)
+
+  // A tip is the one spot that its frame leaves where it is.
+  for i, frame in fern.frames() {
+    expect (Shape.of(frame).at(spots[i].x, spots[i].y) - spots[i]).length() < 0.000_1
+  }
+
+  var bouncer = Bouncer(fern)
+  for spot in spots[fern.parts.size..] {
+    bouncer.hop()
+    expect spot == spot_of(bouncer.point)
+  }
+}
+
+// This follows README.md, in whole numbers, and shares nothing with the grid or its claims.
+fn plain_coverage(fern: Fern) -> Int {
+  var bouncer = Bouncer(fern), points = fern.frames().map(tip_of)
+  for _ in 0..54_000 {
+    bouncer.hop()
+    points.push(bouncer.point)
+  }
+
+  (xs, ys) = (points.map(point => point.x).sorted(), points.map(point => point.y).sorted())
+  side = max(xs[xs.size - 1] - xs[0], ys[ys.size - 1] - ys[0])
+  cells =
+    points.map(it => (min((it.x - xs[0]) * 96 / side, 95), min((it.y - ys[0]) * 96 / side, 95)))
+  stained = Set.of(cells)
+  solid = cells.count(((x, y)) => every i in 0..9 { stained.has((x - 1 + i % 3, y - 1 + i / 3)) })
+  (100.0 * F64(solid) / F64(cells.size)).round().to_int_clamped()
+}
+
+test "lacy and ragged stains read what a plain count gives" {
+  judged = [open_spiral, twig, ragged_blot, smudge].map(fern_of)
+  fern = each(Starter.all.map(starter => starter.fern()) + judged)
+  expect coverage(fern) == plain_coverage(fern)
+}
+
+test "a cell is solid only with all eight of its neighbors, and half a percent rounds up" {
+  block = List.filled_by(9, i => Cell { column: i % 3, row: i / 3 })
+  expect solid_share(block) == 11
+  expect solid_share(block + List.filled(191, block[0])) == 1
+  expect solid_share(block + List.filled(192, block[0])) == 0
+  for gap in block { expect solid_share(block.filter(cell => cell != gap)) == 0 }
+}
