@@ -22,6 +22,18 @@ pub data Offspring { fern: Fern, coverage: Percent }
 pub data Brood { parent: Fern, range: Range, offspring: List<Offspring>, tried: List<Percent> }
   where every child in offspring { inherits(child.fern, parent) and range.has(child.coverage) }
 
+// A brood whose percents are known to be its offspring's own. Only plain data can come out of Wasm,
+// and a `where` on Brood would measure each fern again, so this is what the page keeps.
+pub type MeasuredBrood { pub readonly brood: Brood }
+  claim every child in @brood.offspring { child.coverage == coverage(child.fern) }
+
+pub fn MeasuredBrood.new(take brood: Brood) -> MeasuredBrood {
+  proved require every child in brood.offspring { child.coverage == coverage(child.fern) }
+  claim result.brood == old brood
+
+  MeasuredBrood { brood }
+}
+
 pub fn Range.has(self, percent: Percent) -> Bool { @low <= percent <= @high }
 
 pub fn breed(parent: Fern, range: Range, wildness: Wildness, seed: Int) -> Brood {
@@ -54,9 +66,12 @@ pub fn breed(parent: Fern, range: Range, wildness: Wildness, seed: Int) -> Brood
 pub fn Brood.is_for(self, fern: Fern, range: Range) -> Bool { @parent == fern and @range == range }
 
 // What may be chosen by someone who now has this fern and this range.
-pub fn Brood.offers(self, fern: Fern, range: Range) -> List<Offspring> {
-  claim if @is_for(fern, range) { result == @offspring }
+pub fn MeasuredBrood.offers(self, fern: Fern, range: Range) -> List<Offspring> {
+  claim if @brood.is_for(fern, range) { result == @brood.offspring }
   claim every child in result { range.low <= child.coverage <= range.high }
+
+  // Nobody is offered a fern that measures outside their range, whatever its label says.
+  claim every child in result { range.low <= coverage(child.fern) <= range.high }
 
   // Nobody loses a frame that they've locked.
   claim every child in result {
@@ -65,5 +80,5 @@ pub fn Brood.offers(self, fern: Fern, range: Range) -> List<Offspring> {
     }
   }
 
-  if @is_for(fern, range) { @offspring } else { [] }
+  if @brood.is_for(fern, range) { @brood.offspring } else { [] }
 }

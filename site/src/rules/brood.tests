@@ -89,7 +89,7 @@ test "a fern with every frame locked has no mutations" {
 
 test "a brood offers nothing once a lock or the range has changed" {
   var parent = Starter.frond.fern()
-  brood = breed(parent, usual_range, :bold, 1)
+  brood = MeasuredBrood(breed(parent, usual_range, :bold, 1))
   expect brood.offers(parent, usual_range).size == 9
   expect brood.offers(parent, Range { low: 30, high: 35 }).is_empty()
   parent.parts[0].is_locked = true

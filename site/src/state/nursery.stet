@@ -2,17 +2,18 @@
 import worker
 import widgets/toasts
 import ../engine
-import ../rules/brood { Brood, Range, usual_range }
+import ../rules/brood { MeasuredBrood, Range, usual_range }
 import ../rules/mutation { Wildness }
 import ./studio
 
 pub var range = usual_range
 pub var wildness = Wildness.bold
-pub var latest: Brood? = none
+var measured: MeasuredBrood? = none
 var seed = new_seed()
 
+pub live latest = @measured?.brood
 pub live is_current = @latest?.is_for(studio.specimen.fern, @range) else false
-pub live offers = @latest?.offers(studio.specimen.fern, @range) else []
+pub live offers = @measured?.offers(studio.specimen.fern, @range) else []
 
 task keep_breeding {
   restart on studio.settled.fern, @range, @wildness, @seed
@@ -20,8 +21,9 @@ task keep_breeding {
   // This lets a slider come to rest.
   await sleep(60ms)
   (parent, wanted, how_wild, chance) = (studio.settled.fern, @range, @wildness, @seed)
-  @latest = await worker.run(() => engine.brood_of(parent, wanted, how_wild, chance))
-  if @latest is none {
+  @measured =
+    await worker.run(() => MeasuredBrood(engine.brood_of(parent, wanted, how_wild, chance)))
+  if @measured is none {
     toasts.show("No mutations could be bred. Check your connection.")
   }
 }
