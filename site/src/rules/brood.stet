@@ -41,13 +41,26 @@ pub fn breed(parent: Fern, range: Range, wildness: Wildness, seed: Int) -> Brood
   claim every child in result.offspring { child.coverage == coverage(child.fern) }
   claim every child in result.offspring { child.fern != parent }
 
+  // Every mutation is measured, unless it's just its parent, and the first in range are offered.
+  claim before mutate(from, how_wild) { from == parent and how_wild == wildness }
+  claim result.tried == new_ferns(parent).map(coverage)
+  claim result.offspring.map(child => child.fern) == first_nine(new_ferns(parent), range)
+
+  // It gives up on a full brood only after 300 tries.
+  claim mutate.calls.size <= 300
+  claim mutate.calls.size == 300 or (result.offspring.size == 9 and result.tried.size >= 48)
+
   // No place is left empty while a mutation that was in range goes unoffered.
   claim result.offspring.size
     == min(brood_size, result.tried.count(it => range.low <= it <= range.high))
 
   var rng = random.new(seed)
   var offspring = List<Offspring>(), tried = List<Percent>()
-  for _ in 0..most_tries {
+  for tries in 0..most_tries {
+    invariant mutate.calls.size == tries
+    invariant tried == new_ferns(parent).map(coverage)
+    invariant offspring.map(child => child.fern) == first_nine(new_ferns(parent), range)
+
     if offspring.size == brood_size and tried.size >= fewest_tries { break }
     fern = mutate(parent, wildness, edit rng)
     if fern == parent { continue }
@@ -60,6 +73,16 @@ pub fn breed(parent: Fern, range: Range, wildness: Wildness, seed: Int) -> Brood
   }
 
   Brood { parent, range, offspring, tried }
+}
+
+// The mutations that have been made so far, and that differ from their parent.
+pub spec fn new_ferns(parent: Fern) -> [Fern] {
+  mutate.calls.map(call => call.result else parent).filter(fern => fern != parent)
+}
+
+pub spec fn first_nine(ferns: [Fern], range: Range) -> [Fern] {
+  in_range = ferns.filter(fern => range.low <= coverage(fern) <= range.high)
+  in_range[..min(in_range.size, 9)]
 }
 
 // Breeding takes a moment, and the fern, its locks or the range may have changed meanwhile.
