@@ -2,14 +2,21 @@ import site
 import widgets/toasts
 import widgets/tooltips
 import ./state/commands
+import ./state/nursery
+import ./state/studio
 import ./views/favorites { Favorites }
 import ./views/frames_panel { FramesPanel }
 import ./views/mutations { Mutations }
+import ./views/share
 import ./views/shelf { Shelf }
 import ./views/stage { Stage }
 import ./views/top_bar { TopBar }
 
 const config = site.Config { base: "./", wasm: ["site/src/engine"] }
+
+// A mutation can't get round `adopt`. Any other new fern is a starter, a favorite or a link.
+claim never uses studio.set_fern except [nursery.adopt, Shelf]
+claim never uses studio.set_specimen except [Favorites, share.open_link]
 
 view Page() {
   <div class="dark page" on.keydown={commands.press(event)}>

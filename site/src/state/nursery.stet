@@ -3,7 +3,8 @@ import worker
 import widgets/toasts
 import ../engine
 import ../rules/brood { MeasuredBrood, Range, usual_range }
-import ../rules/mutation { Wildness }
+import ../rules/coverage { coverage }
+import ../rules/mutation { Wildness, inherits }
 import ./studio
 
 pub var range = usual_range
@@ -37,6 +38,16 @@ pub fn set_range(range: Range) { @range = range }
 pub fn set_wildness(wildness: Wildness) { @wildness = wildness }
 
 pub fn adopt(index: Int) {
+  // These are about the range, the fern and the locks as they are at the moment of the pick.
+  claim before studio.set_fern(fern) { @range.low <= coverage(fern) <= @range.high }
+  claim before studio.set_fern(fern) { inherits(fern, studio.specimen.fern) }
+
+  // A pick gives the fern that's in that place, and is only refused if the brood is out of date.
+  claim before studio.set_fern(fern) { @latest?.offspring.get(index)?.fern == fern }
+  claim if old (@is_current and @latest?.offspring.get(index) is not none) {
+    studio.set_fern called
+  }
+
   child = @offers.get(index) else return
   studio.set_fern(child.fern)
 

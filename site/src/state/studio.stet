@@ -93,7 +93,11 @@ fn change(make_change: fn(edit Specimen)) {
 
 pub fn set_specimen(specimen: Specimen) { change(it => it = copy specimen) }
 
-pub fn set_fern(fern: Fern) { change(it => it.fern = copy fern) }
+pub fn set_fern(fern: Fern) {
+  claim @settled.fern == fern and @draft is none
+
+  change(it => it.fern = copy fern)
+}
 
 pub fn set_mineral(mineral: Mineral) { change(it => it.mineral = mineral) }
 
