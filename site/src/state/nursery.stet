@@ -11,19 +11,26 @@ pub var range = usual_range
 pub var wildness = Wildness.bold
 var measured: MeasuredBrood? = none
 var seed = new_seed()
+var is_breeding = true
 
 pub live latest = @measured?.brood
-pub live is_current = @latest?.is_for(studio.specimen.fern, @range) else false
+
+pub live is_current =
+  not @is_breeding and (@latest?.is_for(studio.specimen.fern, @range) else false)
+
 pub live offers = @measured?.offers(studio.specimen.fern, @range) else []
 
 task keep_breeding {
   restart on studio.settled.fern, @range, @wildness, @seed
+
+  @is_breeding = true
 
   // This lets a slider come to rest.
   await sleep(60ms)
   (parent, wanted, how_wild, chance) = (studio.settled.fern, @range, @wildness, @seed)
   @measured =
     await worker.run(() => MeasuredBrood(engine.brood_of(parent, wanted, how_wild, chance)))
+  @is_breeding = false
   if @measured is none {
     toasts.show("No mutations could be bred. Check your connection.")
   }
@@ -42,12 +49,13 @@ pub fn adopt(index: Int) {
   claim before studio.set_fern(fern) { @range.low <= coverage(fern) <= @range.high }
   claim before studio.set_fern(fern) { inherits(fern, studio.specimen.fern) }
 
-  // A pick gives the fern that's in that place, and is only refused if the brood is out of date.
-  claim before studio.set_fern(fern) { @latest?.offspring.get(index)?.fern == fern }
+  // A pick gives the fern that's in that place, and is refused just if the brood is out of date.
+  claim before studio.set_fern(fern) { @is_current and @latest?.offspring.get(index)?.fern == fern }
   claim if old (@is_current and @latest?.offspring.get(index) is not none) {
     studio.set_fern called
   }
 
+  if not @is_current { return }
   child = @offers.get(index) else return
   studio.set_fern(child.fern)
 

@@ -51,6 +51,17 @@ test "a mutation that was bred before a lock or a new range can't be picked" {
   expect formulas(tab) == before
 }
 
+test "the last brood is dimmed and can't be picked while another is bred for the same fern" {
+  set_time_limit(120s)
+  tab = open_page()
+  tab.click(each("Breed again", "Wild"))
+  expect tab.attribute("Mutation 1", "aria-disabled") == "true"
+  tab.press_in("Mutation 1", "enter")
+  expect tab.is_disabled("Undo")
+  wait(1s)
+  expect tab.attribute("Mutation 1", "aria-disabled") == "false"
+}
+
 test "breeding again brings other mutations, and leaves the fern alone" {
   set_time_limit(120s)
   tab = open_page()
