@@ -1,0 +1,78 @@
+import json
+import random
+import test_tabs { BrowserTab, css, wait }
+import ../driving { open_page }
+import ../picture/specimen { Specimen }
+import ../rules/fern { Fern }
+import ../rules/starters { Starter }
+
+with test_tabs
+
+type Change = lock | turn | flip | add | remove | low | high | wildness | breed | starter | undo
+
+fn fern_in(tab: BrowserTab) -> Fern {
+  text = tab.stored(:local, "specimen") else return Starter.frond.fern()
+  json.try_decode<Specimen>(text)?.fern else panic("the saved specimen can't be read")
+}
+
+// Makes a change as a person would, and notes the range that they've asked for.
+fn make(change: Change, tab: BrowserTab, edit asked: Range, edit rng: random.Rng) {
+  frames = fern_in(tab).parts.size
+  match change {
+    :lock => tab.click("Lock frame {1 + rng.below(frames)}")
+    :turn => tab.type("Turn", "{rng.between(-90, 90)}")
+    :flip => tab.click("Flip")
+    :add => if frames < 8 { tab.click("Add") }
+    :remove => if frames > 2 { tab.click("Remove") }
+    :low => {
+      asked.low = rng.between(0, asked.high - 10)
+      tab.type("Least coverage", "{asked.low}")
+    }
+    :high => {
+      asked.high = rng.between(asked.low + 10, 100)
+      tab.type("Most coverage", "{asked.high}")
+    }
+    :wildness => tab.click(Wildness.all[rng.below(Wildness.all.size)].label)
+    :breed => tab.click("Breed again")
+    :starter => tab.click(Starter.all[rng.below(Starter.all.size)].label)
+    :undo => if tab.is_enabled("Undo") { tab.click("Undo") }
+  }
+}
+
+// Tries one of the mutations in sight, checks what comes of it, and returns whether it was taken.
+fn pick(tab: BrowserTab, asked: Range, edit rng: random.Rng) -> Bool {
+  in_sight = tab.count(css(".offer"))
+  if in_sight == 0 { return false }
+  (index, labels, parent) = (rng.below(in_sight), tab.texts(css(".offer span")), fern_in(tab))
+  tab.press_in("Mutation {index + 1}", "enter")
+  child = fern_in(tab)
+
+  // A dimmed brood has no labels.
+  expect (child == parent) == labels.is_empty()
+  if child == parent { return false }
+
+  expect asked.low <= coverage(child) <= asked.high and labels[index] == "{coverage(child)}%"
+  expect child.parts.map(part => part.is_locked) == parent.parts.map(part => part.is_locked)
+  expect child.parts.filter(part => part.is_locked) == parent.parts.filter(part => part.is_locked)
+  true
+}
+
+// A session takes seconds in Chromium, so this tries five and not hundreds.
+test "after any changes, a pick is in the range that was asked for and keeps the locked frames" {
+  set_time_limit(5m)
+  tab = open_page()
+  var rng = random.new(each(0..5)), asked = Range { low: 20, high: 80 }, changes = Change.all.list()
+  rng.shuffle(edit changes)
+  tab.click("Lock frame {1 + rng.below(4)}")
+  wait(100ms)
+  expect pick(tab, asked, edit rng)
+
+  for change in changes {
+    make(change, tab, edit asked, edit rng)
+
+    // The page breeds 60 ms after a change, so some picks come before that and some after.
+    wait(35ms * rng.below(4))
+    _ = pick(tab, asked, edit rng)
+    wait(35ms * rng.below(4))
+  }
+}
