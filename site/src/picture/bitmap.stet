@@ -18,6 +18,9 @@ pub fn Bitmap.color_at(self, x: Int, y: Int) -> Rgba { Rgba.from_bytes(@pixels[y
 
 // The pixels as a canvas takes them.
 pub fn Bitmap.bytes(self) -> List<u8> {
+  claim result.size == 4 * @pixels.size
+  claim every i, pixel in @pixels { result.le32(4 * i) == pixel }
+
   var bytes = List<u8>()
   bytes.reserve(4 * @pixels.size)
   for pixel in @pixels { bytes.put_le32(pixel) }

@@ -1,5 +1,8 @@
 import test_tabs { css, wait }
 import ../driving { open_page }
+import ../picture/slab { split_slab }
+import ../rules/starters { Starter }
+import ./png_reading { read_png }
 
 with test_tabs
 
@@ -41,4 +44,45 @@ test "saving gives a full-size picture, which has the label on it and in its nam
   expect named.body.size != blank.body.size
   tab.press("escape")
   expect not tab.is_visible(css("#plate"))
+}
+
+test "the saved file has every pixel of the chosen slab, mirrored about its middle, on dark cloth" {
+  set_time_limit(5m)
+  tab = open_page()
+  for button in ["Crozier", "Iron", "Split the slab"] { tab.click(button) }
+  wait(1s)
+  tab.click("Save picture")
+  wait(1s)
+  saved = read_png(tab.downloads()[0].body)
+  slab = split_slab(Specimen { fern: Starter.crozier.fern(), mineral: :iron }, 1060)
+  expect (saved.width, saved.height) == (2400, 1800)
+  expect saved.pixels.all(pixel => pixel >> 24 == 255)
+
+  // The browser blends the slab's soft rim with the cloth, so that's left out.
+  var stone = 0
+  for y in 0..slab.height {
+    row = saved.pixels[(120 + y) * 2400..][..2400]
+    for x in 0..slab.width {
+      pixel = slab.pixels[y * slab.width + x]
+      if pixel >> 24 == 255 {
+        expect (x, y, row[140 + x], row[2259 - x]) == (x, y, pixel, pixel)
+        stone += 1
+      } else if pixel >> 24 == 0 {
+        expect (row[140 + x] & 255) < 60
+      }
+    }
+  }
+
+  expect stone > saved.pixels.size / 2
+}
+
+test "the page's shortcuts don't change a specimen while its slab is open" {
+  set_time_limit(120s)
+  tab = open_page()
+  tab.click("Iron")
+  tab.click("Split the slab")
+  wait(1s)
+  tab.press_in("Save picture", "ctrl+z")
+  tab.press("escape")
+  expect tab.attribute("Iron", "aria-pressed") == "true"
 }
