@@ -1,6 +1,7 @@
 import site
 import widgets/toasts
 import widgets/tooltips
+import ./jobs { Breeder, Copier, InBrowser, Saver, Splitter }
 import ./state/commands
 import ./state/nursery
 import ./state/studio
@@ -13,6 +14,11 @@ import ./views/stage { Stage }
 import ./views/top_bar { TopBar }
 
 const config = site.Config { base: "./", wasm: ["site/src/engine"] }
+
+with Breeder = nursery.InWorker {}
+with Splitter = InBrowser {}
+with Saver = InBrowser {}
+with Copier = InBrowser {}
 
 // A mutation can't get round `adopt`. Any other new fern is a starter, a favorite or a link.
 claim never uses studio.set_fern except [nursery.adopt, Shelf]

@@ -2,6 +2,7 @@
 import worker
 import widgets/toasts
 import ../engine
+import ../jobs { Breeder }
 import ../rules/brood { MeasuredBrood, Range, usual_range }
 import ../rules/coverage { coverage }
 import ../rules/mutation { Wildness, inherits }
@@ -27,13 +28,26 @@ task keep_breeding {
 
   // This lets a slider come to rest.
   await sleep(60ms)
+  if await Breeder.breed() is not :bred {
+    @measured = none
+    toasts.show("No mutations could be bred. Check your connection.")
+  }
+
+  @is_breeding = false
+}
+
+pub data InWorker {}
+
+pub InWorker is Breeder {
+  fn breed(self) -> Breeder.breed { await breed_in_worker() }
+}
+
+// This keeps the brood itself, since a proof can't trust one that a port returns.
+fn breed_in_worker() -> Breeder.breed {
   (parent, wanted, how_wild, chance) = (studio.settled.fern, @range, @wildness, @seed)
   @measured =
     await worker.run(() => MeasuredBrood(engine.brood_of(parent, wanted, how_wild, chance)))
-  @is_breeding = false
-  if @measured is none {
-    toasts.show("No mutations could be bred. Check your connection.")
-  }
+  if @measured is none { :no_worker } else { :bred }
 }
 
 fn new_seed() -> Int { Random.below(1 << 30) }

@@ -76,3 +76,32 @@ test "after any changes, a pick is in the range that was asked for and keeps the
     wait(35ms * rng.below(4))
   }
 }
+
+type NoWorker {}
+
+NoWorker is Breeder {
+  fn breed(self) -> Breeder.breed { :no_worker }
+}
+
+test "with no worker, the page says so, and Breed again tries again" with Breeder = NoWorker {} {
+  set_time_limit(120s)
+  tab = open_page()
+  expect tab.is_visible("No mutations could be bred. Check your connection.")
+  expect tab.count(css(".offer")) == 0 and Breeder.breed.calls.size == 1
+  tab.click("Breed again")
+  wait(1s)
+  expect Breeder.breed.calls.size == 2
+}
+
+test "a change that interrupts the worker isn't taken for a failure" {
+  set_time_limit(120s)
+  tab = open_page()
+  tab.click("Breed again")
+
+  // The worker starts after 60 ms, and takes 10 ms in a test.
+  wait(65ms)
+  tab.click("Wild")
+  wait(20ms)
+  expect tab.count(css(".offer[aria-disabled=true]")) == 9
+  expect not tab.is_visible("No mutations could be bred. Check your connection.")
+}

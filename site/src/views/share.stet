@@ -3,6 +3,7 @@ import browser
 import icons { Icon }
 import router
 import widgets/toasts
+import ../jobs { Copier }
 import ../picture/link_code
 import ../state/studio
 
@@ -27,7 +28,7 @@ pub view ShareButton() {
 fn copy_link() {
   link =
     "{window.location.origin}{window.location.pathname}?fern={link_code.encode(studio.settled)}"
-  if await Clipboard.write(link) {
+  if await Copier.copy_text(link) is :copied {
     toasts.show("Copied a link to this fern.", kind: :success)
   } else {
     toasts.show("This browser wouldn't copy the link.", kind: :error)

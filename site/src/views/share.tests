@@ -10,6 +10,7 @@ test "a link opens the same specimen, and Undo brings back the work that it repl
   tab.click("Malachite")
   crozier = formulas(tab)
   tab.click("Copy link")
+  expect tab.is_visible("Copied a link to this fern.")
   (_, some(query)) = (tab.copied() else "").cut('?') else panic("no link was copied")
   tab.click("Moss")
   tab.click("Iron")
@@ -28,4 +29,18 @@ test "a damaged link is explained, and changes nothing" {
   tab = open_page("/?fern=iron_9999")
   expect tab.is_visible("That link's fern is damaged, so it wasn't opened.")
     and tab.is_disabled("Undo")
+}
+
+type NoClipboard {}
+
+NoClipboard is Copier {
+  fn copy_text(self, _text: Str) -> Copier.copy_text { :refused }
+}
+
+test "a refused clipboard is explained, and isn't called a success" with Copier = NoClipboard {} {
+  set_time_limit(120s)
+  tab = open_page()
+  tab.click("Copy link")
+  expect tab.is_visible("This browser wouldn't copy the link.")
+  expect not tab.is_visible("Copied a link to this fern.")
 }

@@ -1,11 +1,10 @@
 import browser
 import icons { Icon }
-import worker
 import widgets/dialog
 import widgets/toasts
-import ../engine
+import ../jobs { Saver, Splitter }
 import ../picture/specimen { Specimen }
-import ./canvas { image_of, png_of }
+import ./canvas { image_of }
 import ./plate { half_width, paint_plate, plate_height, plate_width }
 
 pub view SlabDialog(specimen: Specimen, on.close) {
@@ -13,8 +12,7 @@ pub view SlabDialog(specimen: Specimen, on.close) {
   var slab: ImageBitmap? = none
 
   task split {
-    chosen = specimen
-    pixels = await worker.run(() => engine.slab_pixels(chosen, half_width)) else {
+    :split(pixels) = await Splitter.split(specimen, half_width) else {
       toasts.show("The slab couldn't be split. Check your connection.", kind: :error)
       return await on.close()
     }
@@ -37,9 +35,9 @@ pub view SlabDialog(specimen: Specimen, on.close) {
 
   fn save() {
     name = if @label.is_blank() { specimen.latin_name() } else { @label }
-    picture = await png_of(document.element("canvas#plate"))
-      else return toasts.show("This browser couldn't make the picture.", kind: :error)
-    Files.download(File([picture], "{name.trim()}.png", type: "image/png"))
+    if await Saver.save_plate("{name.trim()}.png") is not :saved {
+      toasts.show("This browser couldn't make the picture.", kind: :error)
+    }
   }
 
   <dialog.Dialog class="slab-dialog" aria-label="The split slab" on.close={on.close()}>

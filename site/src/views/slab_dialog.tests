@@ -1,5 +1,6 @@
 import test_tabs { css, wait }
 import ../driving { open_page }
+import ../picture/bitmap { Side }
 import ../picture/slab { split_slab }
 import ../rules/starters { Starter }
 import ./png_reading { read_png }
@@ -85,4 +86,44 @@ test "the page's shortcuts don't change a specimen while its slab is open" {
   tab.press_in("Save picture", "ctrl+z")
   tab.press("escape")
   expect tab.attribute("Iron", "aria-pressed") == "true"
+}
+
+type Refusing {}
+
+Refusing is Saver {
+  fn save_plate(self, _file_name: Str) -> Saver.save_plate { :refused }
+}
+
+Refusing is Splitter {
+  fn split(self, _specimen: Specimen, _half_width: Side) -> Splitter.split { :no_worker }
+}
+
+test "with no worker, the dialog closes and the page says why" with Splitter = Refusing {} {
+  set_time_limit(120s)
+  tab = open_page()
+  tab.click("Split the slab")
+  wait(1s)
+  expect tab.is_visible("The slab couldn't be split. Check your connection.")
+  expect not tab.is_visible(css("#plate"))
+}
+
+test "a picture that can't be made is explained, and can be tried again" with Saver = Refusing {} {
+  set_time_limit(120s)
+  tab = open_page()
+  tab.click("Split the slab")
+  wait(1s)
+  tab.click("Save picture")
+  wait(1s)
+  expect tab.is_visible("This browser couldn't make the picture.")
+  expect tab.is_enabled("Save picture")
+}
+
+test "closing the dialog before the slab is split isn't taken for a failure" {
+  set_time_limit(120s)
+  tab = open_page()
+  tab.click("Split the slab")
+  expect tab.is_visible("Splitting the stone…")
+  tab.click("Close")
+  wait(1s)
+  expect not tab.is_visible("The slab couldn't be split. Check your connection.")
 }
