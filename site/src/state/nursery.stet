@@ -15,6 +15,7 @@ var seed = new_seed()
 var is_breeding = true
 
 pub live latest = @measured?.brood
+pub live has_failed = not @is_breeding and @measured is none
 
 pub live is_current =
   not @is_breeding and (@latest?.is_for(studio.specimen.fern, @range) else false)

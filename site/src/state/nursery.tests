@@ -87,6 +87,7 @@ test "with no worker, the page says so, and Breed again tries again" with Breede
   set_time_limit(120s)
   tab = open_page()
   expect tab.is_visible("No mutations could be bred. Check your connection.")
+  expect tab.texts(css("#sifted")) == ["None could be measured."]
   expect tab.count(css(".offer")) == 0 and Breeder.breed.calls.size == 1
   tab.click("Breed again")
   wait(1s)
@@ -103,5 +104,6 @@ test "a change that interrupts the worker isn't taken for a failure" {
   tab.click("Wild")
   wait(20ms)
   expect tab.count(css(".offer[aria-disabled=true]")) == 9
+  expect tab.texts(css("#sifted")) == ["Measuring…"]
   expect not tab.is_visible("No mutations could be bred. Check your connection.")
 }

@@ -38,6 +38,8 @@ pub view Sieve() {
     <p class="hint" id="sifted">
       if nursery.is_current and nursery.latest is some(brood) {
         {summary(brood)}
+      } else if nursery.has_failed {
+        "None could be measured."
       } else {
         "Measuring…"
       }
