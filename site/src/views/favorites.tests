@@ -48,3 +48,17 @@ test "a saved frame that doesn't shrink isn't loaded" {
   tab.reload()
   expect (formulas(tab) == frond) == (lean == 3000)
 }
+
+test "a reload keeps the locks but not the history or the range, and a favorite has no locks" {
+  set_time_limit(120s)
+  tab = open_page()
+  tab.click("Lock frame 3")
+  tab.click("Favorite")
+  tab.type("Least coverage", "40")
+  expect tab.is_enabled("Undo") and tab.is_visible("Offer 40% to 80%")
+  tab.reload()
+  expect tab.is_disabled("Undo") and tab.is_visible("Offer 20% to 80%")
+  expect tab.attribute("Lock frame 3", "aria-pressed") == "true"
+  tab.click(css(".favorite"))
+  expect tab.attribute("Lock frame 3", "aria-pressed") == "false"
+}

@@ -56,3 +56,13 @@ test "a lock stays with its frame when an earlier one is removed" {
   expect tab.value("Turn") == "60" and tab.attribute("Lock frame 2", "aria-pressed") == "true"
   expect tab.attribute("Lock frame 3", "aria-pressed") == "false"
 }
+
+test "a locked frame can be changed by hand, and stays locked" {
+  set_time_limit(120s)
+  tab = open_page()
+  tab.click("Lock frame 2")
+  tab.type("Up", "50")
+  tab.click("Frame 2")
+  expect formulas(tab)[1].ends_with("+0.5000")
+  expect tab.attribute("Lock frame 2", "aria-pressed") == "true"
+}
