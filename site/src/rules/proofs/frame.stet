@@ -9,8 +9,10 @@ proof fn form_is_nonnegative(p: Int, q: Int, r: Int, x: Int, y: Int) {
   claim p * x * x - 2 * r * x * y + q * y * y >= 0
 
   if p > 0 {
-    // The form times p is the sum of these two.
+    // The form times p is this square, plus a product.
     square_is_nonnegative(p * x - r * y)
+
+    // This is that product.
     mul_nonnegative(p * q - r * r, y * y)
   }
 }
@@ -44,6 +46,7 @@ proof fn some_line_is_too_long(a: Int, b: Int, c: Int, d: Int) {
   prove not shrinks_line(a, b, c, d, line.0, line.1)
 }
 
+// The form is the room that a line has to spare, so this finds a line that's too long.
 spec fn where_form_is_negative(p: Int, q: Int, r: Int) -> (Int, Int) {
   opaque
 
@@ -61,8 +64,9 @@ proof fn shifted_square(n: Int, shift: Int) {
   claim 19 * unit * unit * ((n / unit + shift) * (n / unit + shift))
     <= 20 * n * n + 1520 * unit * unit * point_unit * point_unit
 
-  // Rounding toward zero never takes a point farther out.
   spec rounded = n / unit
+
+  // Rounding toward zero never takes a point farther out.
   product_grows((rounded * unit).abs(), (rounded * unit).abs(), n.abs(), n.abs())
 
   // This bounds the cross term, since 19(u + t)² + (u - 19t)² is 20u² + 380t².
