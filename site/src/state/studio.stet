@@ -13,10 +13,11 @@ import ../rules/starters { Starter }
 pub data Drag { pointer: Int, grip: Grip, from: Vector }
 
 // Each tab has its own specimen, and the next visit begins with whichever was changed last.
-live saved = storage.slot("specimen", Specimen { fern: Starter.frond.fern() })
+live for_next_visit = storage.slot("specimen", Specimen { fern: Starter.frond.fern() })
+live for_this_tab = storage.slot("tab_specimen", @for_next_visit.value, area: :session)
 
 // This leaves out a gesture that's still going on.
-pub var settled = @saved.value
+pub var settled = @for_this_tab.value
 pub var drag: Drag? = none
 
 // The fern as the latest gesture left it.
@@ -25,6 +26,9 @@ pub var last_shaped: Fern? = none
 // What the selected frame will be if the gesture ends now.
 var draft: Frame? = none
 var last_selected = 1
+
+// What the tab opened with, until it's changed.
+var untouched: Specimen? = @settled
 var history = History<Specimen>.new()
 
 pub live selected = min(@last_selected, @settled.fern.parts.size - 1)
@@ -38,7 +42,12 @@ pub live can_redo = @history.can_redo()
 task keep_saved {
   restart on @settled
 
-  if @saved.value != @settled { @saved.set(@settled) }
+  @for_this_tab.set(@settled)
+
+  // Just looking at a specimen mustn't replace work that was done elsewhere.
+  if @settled == @untouched { return }
+  @untouched = none
+  @for_next_visit.set(@settled)
 }
 
 fn with_draft() -> Specimen {
