@@ -1,5 +1,6 @@
 import test_tabs { wait }
 import ../driving { formulas, open_page }
+import ../rules/judged { twig }
 
 with test_tabs
 
@@ -22,6 +23,19 @@ test "a link opens the same specimen, and Undo brings back the work that it repl
   expect tab.address() == "/"
   tab.click("Undo")
   expect formulas(tab) == moss
+}
+
+test "looking at a friend's link doesn't lose the work of an earlier visit" {
+  set_time_limit(120s)
+  yesterday = open_page()
+  yesterday.click("Mutation 1")
+  bred = formulas(yesterday)
+  yesterday.close()
+
+  today = open_page("/?fern={twig}")
+  expect formulas(today) != bred
+  today.close()
+  expect formulas(open_page()) == bred
 }
 
 test "a damaged link is explained, and changes nothing" {
