@@ -1,6 +1,7 @@
 import random
-import test_tabs { BrowserTab, css }
+import test_tabs { BrowserTab, css, wait }
 import ../driving { formulas, open_page }
+import ../rules/judged { open_spiral, twig }
 
 with test_tabs
 
@@ -14,7 +15,7 @@ test "a reload keeps this tab's fern, though another tab has changed its own sin
   expect formulas(first) == bred
 }
 
-type Step = open | reshape | lock | mineral | undo | reload | close
+type Step = open | link | reshape | lock | mineral | undo | reload | close
 
 // An open tab, and what its person last saw there.
 data Visit { tab: BrowserTab, work: List<Text> }
@@ -38,6 +39,11 @@ test "whatever the tabs do, each keeps its own work, and a new one gets the last
     tab = visits[index].tab
     match step {
       :open => visits.push(Visit { tab: open_page(), work: last_changed })
+      :link => {
+        tab.visit("/?fern={if rng.chance(0.5) { twig } else { open_spiral }}")
+        wait(10ms)
+        visits[index].work = work_in(tab)
+      }
       :reshape => {
         tab.type("Up", "{rng.between(-200, 200)}")
         tab.click("Frame 2")
@@ -49,6 +55,7 @@ test "whatever the tabs do, each keeps its own work, and a new one gets the last
       :close => if visits.size > 1 { visits.remove(index).tab.close() }
     }
 
+    // Only these are a person's own changes.
     if step is :reshape | :lock | :mineral | :undo and work_in(tab) != visits[index].work {
       last_changed = work_in(tab)
       visits[index].work = last_changed
