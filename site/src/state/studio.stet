@@ -27,7 +27,7 @@ pub var last_shaped: Fern? = none
 var draft: Frame? = none
 var last_selected = 1
 
-// What the tab opened with, until it's changed.
+// What the tab opened with, or got from a link, until it's changed.
 var untouched: Specimen? = @settled
 var history = History<Specimen>.new()
 
@@ -101,6 +101,12 @@ fn change(make_change: fn(edit Specimen)) {
 }
 
 pub fn set_specimen(specimen: Specimen) { change(it => it = copy specimen) }
+
+// The specimen isn't kept for the next visit unless it's then changed.
+pub fn look_at(specimen: Specimen) {
+  set_specimen(specimen)
+  @untouched = specimen
+}
 
 pub fn set_fern(fern: Fern) {
   claim @settled.fern == fern and @draft is none

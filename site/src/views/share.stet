@@ -13,7 +13,7 @@ task open_link {
   // If the code stayed in the address, a reload would throw away any changes to the fern.
   window.history.replace_state(none, "", window.location.pathname)
   if link_code.decode(code) is some(specimen) {
-    studio.set_specimen(specimen)
+    studio.look_at(specimen)
   } else {
     toasts.show("That link's fern is damaged, so it wasn't opened.", kind: :warning)
   }
