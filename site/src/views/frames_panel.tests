@@ -1,4 +1,4 @@
-import test_tabs { css }
+import test_tabs { css, wait }
 import ../driving { formulas, open_page }
 
 with test_tabs
@@ -35,6 +35,19 @@ test "a slider's whole drag is one step" {
   tab.pointer_up()
   expect formulas(tab) != before
   tab.click("Undo")
+  expect formulas(tab) == before and tab.is_disabled("Undo")
+}
+
+test "an interrupted touch on a slider changes nothing, and the mutations come back" {
+  set_time_limit(120s)
+  tab = open_page()
+  before = formulas(tab)
+  tab.finger_down("Turn", 50.0, 13.0)
+  tab.finger_move("Turn", 100.0, 13.0)
+  expect formulas(tab) != before
+  tab.cancel_touch()
+  wait(1s)
+  expect tab.count(css(".offer[aria-disabled=false]")) == 9
   expect formulas(tab) == before and tab.is_disabled("Undo")
 }
 
