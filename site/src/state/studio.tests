@@ -1,6 +1,7 @@
 import random
 import test_tabs { BrowserTab, css, wait }
-import ../driving { formulas, open_page }
+import ../driving { formulas, open_page, overlay }
+import ../rules/dial { Dial }
 import ../rules/judged { open_spiral, twig }
 
 with test_tabs
@@ -70,4 +71,46 @@ test "whatever the tabs do, each keeps its own work, and a new one gets the last
   }
 
   expect work_in(open_page()) == last_changed
+}
+
+const handles: List<Text> = [
+  css(".handles .tag"), css(".grip-knob"), css(".grip-top"), css(".grip-side"),
+]
+
+fn copied_link(tab: BrowserTab) -> Text? {
+  tab.click("Copy link")
+  tab.copied()
+}
+
+// Puts a finger on a slider or on a piece of the overlay, and slides it a little way.
+fn slide(tab: BrowserTab, control: Str) {
+  box = tab.bounding_box(control)
+  if handles.has(control) {
+    stage = tab.bounding_box(overlay)
+    x = (box.x + box.width / 2.0 - stage.x) * 1000.0 / stage.width
+    y = (box.y + box.height / 2.0 - stage.y) * 1000.0 / stage.height
+    tab.finger_down(overlay, x, y)
+    tab.finger_move(overlay, x + 40.0, y)
+  } else {
+    tab.finger_down(control, box.width * 0.6, box.height / 2.0)
+    tab.finger_move(control, box.width * 0.8, box.height / 2.0)
+  }
+}
+
+test "a touch on any control is kept if it's lifted, dropped if it's interrupted, and never hangs" {
+  set_time_limit(5m)
+  (tab, is_lifted) = (open_page(), each(true, false))
+  (frond, its_link) = (formulas(tab), copied_link(tab))
+  for control in Dial.all.map(dial => "{dial.label}") + handles {
+    slide(tab, control)
+    dragged = formulas(tab)
+    expect dragged != frond
+    if is_lifted { tab.finger_up() } else { tab.cancel_touch() }
+    wait(100ms)
+    expect formulas(tab) == if is_lifted { dragged } else { frond }
+    expect (copied_link(tab) != its_link) == is_lifted and tab.is_enabled("Undo") == is_lifted
+    expect tab.has_text(css("#sifted"), "Measured")
+    if is_lifted { tab.click("Undo") }
+    wait(400ms)
+  }
 }
