@@ -64,6 +64,7 @@ view Slider(dial: Dial) {
   <div class="dial">
     <span>{dial.label}</span>
     // A slider that's let go where it began sends no change, so the release ends the gesture too.
+    // A slanting finger can go on moving it after a scroll has canceled the pointer.
     <input
       type="range"
       aria-label={dial.label}
@@ -73,6 +74,8 @@ view Slider(dial: Dial) {
       on.input={studio.reshape(frame => dial.set(Pose.of(frame), value).frame())}
       on.change={studio.settle()}
       on.pointerup={studio.settle()}
+      on.pointercancel={studio.cancel_gesture()}
+      on.touchcancel={studio.cancel_gesture()}
       on.keyup={studio.settle()}
     />
     <span class="reading">"{@reading}{dial.suffix}"</span>

@@ -43,7 +43,7 @@ test "an interrupted touch on a slider changes nothing, and the mutations come b
   tab = open_page()
   before = formulas(tab)
   tab.finger_down("Turn", 50.0, 13.0)
-  tab.finger_move("Turn", 100.0, 13.0)
+  tab.finger_move("Turn", 130.0, each(13.0, -67.0))
   expect formulas(tab) != before
   tab.cancel_touch()
   wait(1s)
