@@ -21,6 +21,9 @@ var listener = shortcuts.Listener()
 
 pub fn press(event: KeyEvent) {
   shortcut = @listener.press(event, all) else return
+
+  // A held key would turn a lock or a favorite on and off, and leave it either way.
+  if event.repeat and shortcut is not :undo | :redo { return }
   match shortcut {
     :undo => studio.step_back()
     :redo => studio.step_forward()
