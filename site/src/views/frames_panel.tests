@@ -38,6 +38,14 @@ test "a slider's whole drag is one step" {
   expect formulas(tab) == before and tab.is_disabled("Undo")
 }
 
+test "turning the stem by the arrow keys doesn't skew it" {
+  set_time_limit(120s)
+  tab = open_page()
+  tab.click("Frame 4")
+  for _ in 0..20 { tab.press_in("Turn", "right") }
+  expect tab.texts(css(".reading")) == ["20°", "0°", "18%", "1%", "0%", "0%"]
+}
+
 test "an interrupted touch on a slider changes nothing, and the mutations come back" {
   set_time_limit(120s)
   tab = open_page()
