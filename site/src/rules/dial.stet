@@ -1,4 +1,5 @@
 // The sliders that set a frame's pose. Each reads in whole degrees, or in percent of the picture.
+import ./frame { Frame }
 import ./pose { Pose }
 
 pub table Dial | label: Str | low: Int | high: Int | suffix: Str {
@@ -32,4 +33,13 @@ pub fn Dial.set(self, pose: Pose, reading: Int) -> Pose {
     :x => Pose { ..pose, x: F64(reading) / 100.0 }
     :y => Pose { ..pose, y: F64(reading) / 100.0 }
   }
+}
+
+// Moves one dial, as often as its slider asks.
+pub type Dialer { dial: Dial }
+
+pub fn Dialer.new(dial: Dial) -> Dialer { Dialer { dial } }
+
+pub fn Dialer.move(edit self, frame: Frame, reading: Int) -> Frame {
+  @dial.set(Pose.of(frame), reading).frame()
 }

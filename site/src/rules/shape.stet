@@ -1,5 +1,5 @@
-// Hands and mutations work on a frame's shape, which can be anything at all. The only way back to
-// a frame is `Shape.nearest_frame`, which holds it to the limits.
+// Hands and mutations work on a frame's shape, which can be anything at all. The way back to a
+// frame is `Shape.nearest_frame`, which holds it to the limits.
 import vectors { vec2 }
 import ./frame { Frame, farthest, longest, shrinks, squared_length, unit }
 
@@ -103,7 +103,8 @@ pub spec fn Shape.is_ordinary(self) -> Bool {
   @across.x.abs() <= 1e9 and @across.y.abs() <= 1e9 and @up.x.abs() <= 1e9 and @up.y.abs() <= 1e9
 }
 
-fn Shape.rounded(self) -> Frame? {
+// Returns none if the shape would have to be squeezed.
+pub fn Shape.rounded(self) -> Frame? {
   Frame.exactly(
     units(@across.x),
     units(@up.x),

@@ -1,6 +1,6 @@
 // The list of frames, and the controls for the one that's selected.
 import icons { Icon }
-import ../rules/dial { Dial }
+import ../rules/dial { Dial, Dialer }
 import ../rules/frame { Frame, unit }
 import ../rules/pose { Pose }
 import ../rules/shape { Shape }
@@ -59,6 +59,8 @@ view PartButtons(index: Int, is_locked: Bool) {
 }
 
 view Slider(dial: Dial) {
+  var dialer = Dialer(dial)
+
   live reading = dial.reading(Pose.of(studio.part.frame))
 
   <div class="dial">
@@ -71,7 +73,7 @@ view Slider(dial: Dial) {
       min={dial.low}
       max={dial.high}
       value={@reading}
-      on.input={studio.reshape(frame => dial.set(Pose.of(frame), value).frame())}
+      on.input={studio.reshape(frame => @dialer.move(frame, value))}
       on.change={studio.settle()}
       on.pointerup={studio.settle()}
       on.pointercancel={studio.cancel_gesture()}
