@@ -35,11 +35,20 @@ pub fn Dial.set(self, pose: Pose, reading: Int) -> Pose {
   }
 }
 
-// Moves one dial, as often as its slider asks.
-pub type Dialer { dial: Dial }
+// Moves one dial, as often as its slider asks. Rounding a thin frame's numbers tips it a little, so
+// each move goes on from the pose that the last one asked for, as long as that's still the frame's.
+pub type Dialer { dial: Dial, asked: Pose? = none }
 
 pub fn Dialer.new(dial: Dial) -> Dialer { Dialer { dial } }
 
 pub fn Dialer.move(edit self, frame: Frame, reading: Int) -> Frame {
-  @dial.set(Pose.of(frame), reading).frame()
+  from = if @asked is some(pose) and pose.shape().rounded() == frame {
+    pose
+  } else {
+    Pose.of(frame)
+  }
+
+  asked = @dial.set(from, reading)
+  @asked = asked
+  asked.frame()
 }

@@ -33,3 +33,10 @@ test "a step at a time, the skew reaches either end, even along the limit" {
 
   expect dial.reading(Pose.of(frame)) == 89 * step
 }
+
+test "a dial goes on from the frame that it's given, if something else has changed that" {
+  var dialer = Dialer(:turn)
+  _ = dialer.move(Pose { width: 0.1, height: 0.2 }.frame(), 10)
+  expect dialer.move(Pose { y: 0.5, width: 0.3, height: 0.4 }.frame(), 90).numbers()
+    == [0, 4000, -3000, 0, 0, 5000]
+}
