@@ -8,6 +8,7 @@ import ./state/studio
 import ./views/favorites { Favorites }
 import ./views/frames_panel { FramesPanel }
 import ./views/mutations { Mutations }
+import ./views/overlay { Overlay }
 import ./views/share
 import ./views/shelf { Shelf }
 import ./views/stage { Stage }
@@ -20,9 +21,11 @@ with Splitter = InBrowser {}
 with Saver = InBrowser {}
 with Copier = InBrowser {}
 
-// A mutation can't get round `adopt`. Any other new fern is a starter, a favorite or a link.
+// A mutation can't get round `adopt`. Any other new fern is a starter, a favorite or a link, and
+// only the frames' own controls can reshape one.
 claim never uses studio.set_fern except [nursery.adopt, Shelf]
 claim never uses studio.set_specimen except [Favorites, share.open_link]
+claim never uses studio.reshape except [FramesPanel, Overlay]
 
 view Page() {
   <div class="dark page" on.keydown={commands.press(event)}>
