@@ -1,8 +1,16 @@
-import test_tabs { wait }
+import test_tabs { BrowserTab, wait }
 import ../driving { formulas, open_page }
 import ../rules/judged { twig }
 
 with test_tabs
+
+const warning = "That link's fern is damaged, so it wasn't opened."
+
+fn copied_code(tab: BrowserTab) -> Text {
+  tab.click("Copy link")
+  (_, some(code)) = (tab.copied() else "").cut_text("?fern=") else panic("no link was copied")
+  code
+}
 
 test "a link opens the same specimen, and Undo brings back the work that it replaced" {
   set_time_limit(120s)
@@ -41,8 +49,45 @@ test "looking at a friend's link doesn't lose the work of an earlier visit" {
 test "a damaged link is explained, and changes nothing" {
   set_time_limit(120s)
   tab = open_page("/?fern=iron_9999")
-  expect tab.is_visible("That link's fern is damaged, so it wasn't opened.")
-    and tab.is_disabled("Undo")
+  expect tab.is_visible(warning) and tab.is_disabled("Undo")
+}
+
+// A page takes too long to load to try every cut here. link_code.tests does that.
+test "a copied link that's cut short is refused, and the tab's fern stays" {
+  set_time_limit(5m)
+  tab = open_page()
+  for button in each(List<Text>(), ["Remove", "Remove"], ["Add", "Add", "Add", "Add"]) {
+    tab.click(button)
+  }
+
+  tab.click("Frame 2")
+  (sent, code) = (formulas(tab), copied_code(tab))
+  tab.click("Moss")
+  moss = formulas(tab)
+  for size in [code.size - 1, code.find_last('_') else panic("it has frames"), 0] {
+    tab.visit("/?fern={code.first_bytes(size)}")
+    wait(10ms)
+    expect tab.is_visible(warning) and formulas(tab) == moss
+  }
+
+  tab.visit("/?fern={code}")
+  wait(10ms)
+  expect not tab.is_visible(warning) and formulas(tab) == sent and copied_code(tab) == code
+}
+
+test "a link that was sent before codes gave their size still opens" {
+  set_time_limit(120s)
+  tab = open_page()
+  two_frames = "manganese_8289.440.-434.8388.0.1700_1622.-3233.2404.2181.0.1700"
+  frond = ("{two_frames}_-1400.3551.2425.2050.0.900_100.0.0.1800.0.0", copied_code(tab))
+  for button in ["Frame 4", "Remove", "Remove"] { tab.click(button) }
+  for (older, newer) in [frond, (two_frames, copied_code(tab))] {
+    tab.click("Moss")
+    tab.click("Iron")
+    tab.visit("/?fern={older}")
+    wait(10ms)
+    expect not tab.is_visible(warning) and copied_code(tab) == newer
+  }
 }
 
 type NoClipboard {}
