@@ -21,3 +21,10 @@ fn decode_frame(text: Str) -> Frame? {
   [a, b, c, d, e, f] = text.split('.').list().map(number => number.to_int()) else return none
   Frame.exactly(try a, try b, try c, try d, try e, try f)
 }
+
+// However little of a code is lost from its end, what's left opens nothing.
+pub proof fn a_cut_code_is_refused(specimen: Specimen, start: Str) {
+  claim if encode(specimen).starts_with(start) and start != encode(specimen) {
+    decode(start) is none
+  }
+}

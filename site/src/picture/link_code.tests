@@ -2,6 +2,11 @@ test "a code reads back, without the locks" (specimen: Specimen) {
   expect decode(encode(specimen)) == Specimen { ..specimen, fern: specimen.fern.unlocked() }
 }
 
+test "a code is refused wherever it's cut" (specimen: Specimen) {
+  code = encode(specimen)
+  for size in 0..code.size { expect decode(code.first_bytes(size)) is none }
+}
+
 test "a code that's damaged or breaks a rule is refused" {
   frame = "_5000.0.0.5000.0.0"
   expect decode("iron{frame}{frame}") is not none
