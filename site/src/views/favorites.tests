@@ -1,7 +1,19 @@
-import test_tabs { css }
+import test_tabs { BrowserTab, css, wait }
 import ../driving { formulas, open_page }
+import ../picture/specimen { Specimen }
+import ../rules/starters { Starter }
 
 with test_tabs
+
+const notice = "A favorite couldn't be read, so it's been left out."
+
+fn names_in(tab: BrowserTab) -> List<Text> {
+  List.filled_by(tab.count(css(".favorite")), i => tab.name_of(css(".favorite:nth-child({i + 1})")))
+}
+
+fn names_of(starters: [Starter]) -> List<Text> {
+  starters.map(starter => Specimen { fern: starter.fern() }.latin_name())
+}
 
 test "a favorite outlasts a reload, as the work does, and brings back its fern and mineral" {
   set_time_limit(120s)
@@ -64,4 +76,35 @@ test "a reload keeps the locks but not the history or the range, and a favorite 
   expect tab.attribute("Lock frame 3", "aria-pressed") == "true"
   tab.click(css(".favorite"))
   expect tab.attribute("Lock frame 3", "aria-pressed") == "false"
+}
+
+test "a damaged favorite is left out and explained, and the others outlast the heart" {
+  set_time_limit(120s)
+  tab = open_page()
+  for button in ["Frond", "Favorite", "Moss", "Favorite", "Plume", "Favorite"] { tab.click(button) }
+  damaged = (tab.stored(:local, "favorites") else "").replace("8289", "9999")
+  tab.store(:local, "favorites", damaged, is_heard: false)
+  tab.reload()
+  wait(10ms)
+  expect names_in(tab) == names_of([:plume, :moss]) and tab.is_visible(notice)
+
+  tab.click("Frost")
+  tab.click("Favorite")
+  tab.reload()
+  wait(10ms)
+  expect names_in(tab) == names_of([:frost, :plume, :moss]) and not tab.is_visible(notice)
+  expect tab.stored(:local, "favorites.unread") == damaged
+}
+
+test "favorites that aren't a list are explained and set aside, and having none needs no notice" {
+  set_time_limit(120s)
+  tab = open_page()
+  expect not tab.is_visible(notice)
+  tab.store(:local, "favorites", `[{"fern":`, is_heard: false)
+  tab.reload()
+  wait(10ms)
+  expect names_in(tab).is_empty() and tab.is_visible(notice)
+  tab.click("Favorite")
+  expect names_in(tab) == names_of([:frond])
+  expect tab.stored(:local, "favorites.unread") == `[{"fern":`
 }
