@@ -3,6 +3,7 @@ import test_tabs { BrowserTab, css, open_tab, wait }
 
 pub const stain = css("#stain")
 pub const overlay = css("#frames")
+pub const unread_notice = "A favorite couldn't be read, so it's been left out."
 
 pub fn open_page(address: Str = "/") -> BrowserTab {
   tab = open_tab(address)
@@ -40,3 +41,7 @@ pub fn pull(tab: BrowserTab, piece: Str, x: F64, y: F64) {
 
 // The selected frame's six numbers, as the panel shows them.
 pub fn formulas(tab: BrowserTab) -> List<Text> { tab.texts(css(".formulas p")) }
+
+pub fn favorite_names(tab: BrowserTab) -> List<Text> {
+  List.filled_by(tab.count(css(".favorite")), i => tab.name_of(css(".favorite:nth-child({i + 1})")))
+}

@@ -1,15 +1,9 @@
-import test_tabs { BrowserTab, css, wait }
-import ../driving { formulas, open_page }
+import test_tabs { css, wait }
+import ../driving { favorite_names, formulas, open_page, unread_notice }
 import ../picture/specimen { Specimen }
 import ../rules/starters { Starter }
 
 with test_tabs
-
-const notice = "A favorite couldn't be read, so it's been left out."
-
-fn names_in(tab: BrowserTab) -> List<Text> {
-  List.filled_by(tab.count(css(".favorite")), i => tab.name_of(css(".favorite:nth-child({i + 1})")))
-}
 
 fn names_of(starters: [Starter]) -> List<Text> {
   starters.map(starter => Specimen { fern: starter.fern() }.latin_name())
@@ -86,25 +80,26 @@ test "a damaged favorite is left out and explained, and the others outlast the h
   tab.store(:local, "favorites", damaged, is_heard: false)
   tab.reload()
   wait(10ms)
-  expect names_in(tab) == names_of([:plume, :moss]) and tab.is_visible(notice)
+  expect favorite_names(tab) == names_of([:plume, :moss]) and tab.is_visible(unread_notice)
 
   tab.click("Frost")
   tab.click("Favorite")
   tab.reload()
   wait(10ms)
-  expect names_in(tab) == names_of([:frost, :plume, :moss]) and not tab.is_visible(notice)
+  expect favorite_names(tab) == names_of([:frost, :plume, :moss])
+    and not tab.is_visible(unread_notice)
   expect tab.stored(:local, "favorites.unread") == damaged
 }
 
 test "favorites that aren't a list are explained and set aside, and having none needs no notice" {
   set_time_limit(120s)
   tab = open_page()
-  expect not tab.is_visible(notice)
+  expect not tab.is_visible(unread_notice)
   tab.store(:local, "favorites", `[{"fern":`, is_heard: false)
   tab.reload()
   wait(10ms)
-  expect names_in(tab).is_empty() and tab.is_visible(notice)
+  expect favorite_names(tab).is_empty() and tab.is_visible(unread_notice)
   tab.click("Favorite")
-  expect names_in(tab) == names_of([:frond])
+  expect favorite_names(tab) == names_of([:frond])
   expect tab.stored(:local, "favorites.unread") == `[{"fern":`
 }
