@@ -8,7 +8,7 @@ with test_tabs
 
 // Each of these is a piece of a saved favorite, and something that spoils it in that place.
 const damages: List<(Text, Text)> = [
-  (`"a":`, `"a":99`),
+  (`"a":`, `"a":9999,"z":`),
   (`"f":`, `"f":9999999999999999999999`),
   (`"d":`, `"d":0.`),
   (`"b":`, `"b":"x","y":`),
@@ -52,7 +52,10 @@ test "whatever is damaged, the sound favorites show and outlast the heart, and n
     kept = if was_kept { others } else { [frond] + others }
     expect favorite_names(tab) == kept.map(it => it.latin_name())
     expect tab.stored(:local, "favorites") == json.encode(kept)
-    expect tab.stored(:local, "favorites.unread") == text
+
+    // Each text after the first is set aside under a numbered key.
+    set_aside = tab.stored_keys(:local).filter(name => name.starts_with("favorites.unread"))
+    expect set_aside.any(name => tab.stored(:local, name) == text)
     wait(6s)
     expect not tab.is_visible(unread_notice)
   }
@@ -67,4 +70,10 @@ test "if there's no room to set damaged text aside, it isn't written over" {
   tab.click("Favorite")
   expect tab.stored(:local, "favorites") == text
   expect tab.count(css(".favorite")) == 2
+
+  tab.set_storage_full(false)
+  tab.click("Frost")
+  tab.click("Favorite")
+  tab.reload()
+  expect tab.count(css(".favorite")) == 3 and tab.stored(:local, "favorites.unread") == text
 }
