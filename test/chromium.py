@@ -99,7 +99,9 @@ class Tab:
         self.wait_for("painted.length > 0")
 
     def click(self, label):
-        self.run(f"all('button').find(it => it.textContent.trim() == '{label}').click()")
+        """Returns the time on the page's clock."""
+        button = f"all('button').find(it => it.textContent.trim() == '{label}')"
+        return self.run(f"{button}.click(); performance.now()")
 
 
 def favorite(number):

@@ -8,35 +8,56 @@ from chromium import favorite, open_tab
 
 FAVORITES = [favorite(number) for number in range(400)]
 
+# The page draws four favorites at a time, and finishes those that it has begun. Four more may begin
+# in a lull between other pictures.
+MOST_AHEAD = 8
 
-def favorites_ahead(tab, name):
-    """Waits for the mutations, the stone and the sharp fern. Counts the favorites drawn first."""
-    tab.wait_for("""
-      painted.filter(it => it.canvas.closest('.offer')).length >= 9
-        && hasPicture(all('#stone')[0]) && painted.some(isSharp)
-    """)
-    ms = tab.run("""[it => it.canvas.closest('.offer'), it => it.canvas.id == 'stone', isSharp]
-      .map(is => Math.round(painted.findLast(is).ms))""")
-    count = tab.run(f"painted.filter(it => it.ms < {max(ms)} && it.canvas.closest('.favorite')).length")
-    print(f"{name}: mutations at {ms[0]} ms, stone at {ms[1]}, fern at {ms[2]}, after {count} favorites")
-    return count
+OTHERS = "all('canvas').filter(canvas => !canvas.closest('.favorite'))"
+IN_SIGHT = """all('.favorite canvas').filter(canvas => {
+  const box = canvas.getBoundingClientRect();
+  return box.bottom > 0 && box.top < innerHeight;
+})"""
+
+
+def expect_first(tab, what, canvases, start=0):
+    """Since `start`, these canvases have got their pictures ahead of the other favorites."""
+    tab.wait_for(f"{canvases}.every(hasPicture)")
+    end, ahead = tab.run(f"""{{
+      const wanted = {canvases};
+      const end = painted.findLast(it => wanted.includes(it.canvas)).ms;
+      const between = painted.filter(it => {start} < it.ms && it.ms < end).map(it => it.canvas);
+      [end, between.filter(it => it.closest('.favorite') && !wanted.includes(it)).length];
+    }}""")
+    print(f"{what}: {end - start:.0f} ms, after {ahead} other favorites")
+    assert ahead <= MOST_AHEAD
+
+
+def expect_others_first(tab, when, start=0):
+    tab.wait_for("all('.offer[aria-disabled=false]').length == 9 && painted.some(isSharp)")
+    expect_first(tab, f"{when}, the mutations", "all('.offer canvas')", start)
+    expect_first(tab, f"{when}, all but the favorites", OTHERS, start)
 
 
 with open_tab() as tab:
-    # A picture that has begun is finished, so each worker may be one behind.
-    workers = tab.run("navigator.hardwareConcurrency")
-
     tab.open_page([])
-    favorites_ahead(tab, "with none")
-    tab.open_page(FAVORITES)
-    assert favorites_ahead(tab, "with 400") <= workers
+    expect_others_first(tab, "opening with none")
 
-    start = tab.run("all('.favorite')[399].scrollIntoView(); performance.now()")
-    tab.wait_for("hasPicture(all('.favorite canvas')[399])")
-    end = tab.run("painted.find(it => it.canvas == all('.favorite canvas')[399]).ms")
-    print(f"the last favorite came {end - start:.0f} ms after the scroll")
-    assert not tab.run("hasPicture(all('.favorite canvas')[300])")
+    # The tall window has over a hundred favorites in sight.
+    for width, height in [(1280, 3000), (390, 800), (1280, 800)]:
+        tab.resize(width, height)
+        tab.open_page(FAVORITES)
+        expect_others_first(tab, f"opening at {width} by {height}")
 
+        start = tab.click("Breed again")
+        tab.wait_for(f"painted.some(it => it.ms > {start} && it.canvas.closest('.offer'))")
+        expect_others_first(tab, "breeding again", start)
+
+        for index in [399, 200]:
+            start = tab.run(f"all('.favorite')[{index}].scrollIntoView(); performance.now()")
+            expect_first(tab, f"scrolling to favorite {index + 1}", IN_SIGHT, start)
+
+    # Those that are out of sight follow.
+    tab.wait_for("all('.favorite canvas').every(hasPicture)")
     tab.run("all('.favorite')[399].click()")
     tab.wait_for("JSON.parse(sessionStorage.tab_specimen).mineral == 'iron'")
     assert tab.run("JSON.parse(sessionStorage.tab_specimen)") == FAVORITES[399]
