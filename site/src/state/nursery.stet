@@ -12,7 +12,7 @@ pub var range = usual_range
 pub var wildness = Wildness.bold
 var measured: MeasuredBrood? = none
 var seed = new_seed()
-var is_breeding = true
+pub var is_breeding = true
 
 pub live latest = @measured?.brood
 pub live has_failed = not @is_breeding and @measured is none

@@ -1,22 +1,21 @@
 import browser
-import worker
-import ../engine
 import ../picture/specimen { Specimen }
-import ./canvas { show_pixels }
+import ../state/easel
 
 const side = 240
 
 // A small picture of a specimen, on its own piece of stone.
-pub view Chip(specimen: Specimen) {
+pub view Chip(specimen: Specimen, can_wait: Bool = false) {
   <canvas
     class="stone-chip"
     aria-hidden="true"
     key={specimen}
-    on.mount={await paint(element, specimen)}
+    on.mount={
+      if can_wait {
+        easel.paint_in_spare_time(element, :chip(specimen, side))
+      } else {
+        await easel.paint(element, :chip(specimen, side))
+      }
+    }
   ></canvas>
-}
-
-fn paint(canvas: HTMLCanvasElement, specimen: Specimen) {
-  pixels = await worker.run(() => engine.chip_pixels(specimen, side)) else return
-  show_pixels(canvas, pixels, side)
 }

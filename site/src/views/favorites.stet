@@ -27,7 +27,7 @@ pub view Favorites() {
           data-tip={specimen.latin_name()}
           on.click={studio.set_specimen(specimen)}
         >
-          <Chip specimen={specimen}/>
+          <Chip specimen={specimen} can_wait={true}/>
         </button>
       }
     </div>

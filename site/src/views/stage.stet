@@ -1,10 +1,10 @@
 // The stone that the fern is worked on.
 import browser
 import icons { Icon }
-import worker
 import ../engine
 import ../picture/specimen { Specimen }
 import ../picture/tally { Exposure }
+import ../state/easel
 import ../state/lens
 import ../state/replay { draft_hops }
 import ../state/studio
@@ -37,7 +37,11 @@ pub view Stage() {
 
   <section class="bench" aria-label="The stone">
     <div class="stage">
-      <canvas id="stone" aria-hidden="true" on.mount={await paint_stone(element)}></canvas>
+      <canvas
+        id="stone"
+        aria-hidden="true"
+        on.mount={await easel.paint(element, :stone(stone_side, 3))}
+      ></canvas>
       <canvas
         id="stain"
         role="img"
@@ -77,11 +81,5 @@ fn paint_stain(canvas: HTMLCanvasElement, replayed_hops: Int?) {
 
   await sleep(120ms)
   sharp = Exposure { ..draft, width: sharp_side, height: sharp_side, hops: sharp_hops }
-  pixels = await worker.run(() => engine.stain_pixels(fern, mineral, sharp)) else return
-  show_pixels(canvas, pixels, sharp_side)
-}
-
-fn paint_stone(canvas: HTMLCanvasElement) {
-  pixels = await worker.run(() => engine.stone_pixels(stone_side, 3)) else return
-  show_pixels(canvas, pixels, stone_side)
+  await easel.paint(canvas, :stain(fern, mineral, sharp))
 }
