@@ -1,4 +1,4 @@
-"""Opens the built site in Chromium, for what a page test can't show: real workers, and their queue.
+"""Opens the built site in Chromium, for what a page test can't show: real workers.
 
 This isn't a script itself. The scripts beside it import it.
 """
@@ -36,6 +36,11 @@ window.isSharp = it => it.canvas.id == "stain" && it.width > 1000;
 
 
 class Files(http.server.SimpleHTTPRequestHandler):
+    def do_GET(self):
+        if self.server.refuses_worker and "worker" in self.path:
+            return self.send_error(503)
+        super().do_GET()
+
     def end_headers(self):
         self.send_header("Cache-Control", "no-store")
         super().end_headers()
@@ -126,6 +131,7 @@ def open_tab():
 
     files = functools.partial(Files, directory=os.environ["SITE"])
     server = http.server.ThreadingHTTPServer(("127.0.0.1", 0), files)
+    server.refuses_worker = False
     (its_input, commands), (replies, its_output) = os.pipe(), os.pipe()
 
     # Chromium takes commands on descriptor 3, and replies on 4.
