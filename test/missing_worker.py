@@ -1,6 +1,8 @@
 #!/usr/bin/env -S python3 -B
 """Pictures that were missed while the worker couldn't be fetched are drawn once it can be."""
 
+import time
+
 from chromium import favorite, open_tab
 
 # The mutations are left out, since they differ at each visit.
@@ -13,20 +15,36 @@ def finished_pictures(tab):
     return tab.run(PICTURES)
 
 
-with open_tab() as tab:
-    tab.open_page([favorite(0)])
-    ordinary = finished_pictures(tab)
-    assert len(ordinary) == 9
-
-    tab.server.refuses_worker = True
-    tab.open_page([favorite(0)])
+def come_to_rest(tab):
+    """Waits until breeding has failed, and the sharp fern has been asked for."""
     tab.wait_for("all('#sifted')[0].textContent == 'None could be measured.'")
+    time.sleep(1)
 
-    # By now the view has come to rest, and the sharp fern has been asked for.
-    tab.wait_for("performance.now() - painted.at(-1).ms > 1000")
-    assert not tab.run("all('.stone-chip, #stone').some(hasPicture) || painted.some(isSharp)")
 
-    tab.server.refuses_worker = False
-    tab.click("Breed again")
-    assert finished_pictures(tab) == ordinary
-    assert tab.run("all('[aria-label=Undo]')[0].disabled")
+# Each visit has some favorites, presses some buttons with no worker, and then one more with it.
+VISITS = [
+    (1, [], "Breed again"),
+    (10, ["Breed again", "Favorite", "Moss", "Favorite", "Favorite"], "Gentle"),
+]
+
+with open_tab() as tab:
+    for count, while_missing, afterward in VISITS:
+        favorites = [favorite(number) for number in range(count)]
+        tab.open_page(favorites)
+        for label in while_missing:
+            tab.click(label)
+        time.sleep(1)
+        ordinary = finished_pictures(tab)
+
+        tab.server.refuses_worker = True
+        tab.open_page(favorites)
+        come_to_rest(tab)
+        for label in while_missing:
+            tab.click(label)
+        come_to_rest(tab)
+        assert not tab.run("all('.stone-chip, #stone').some(hasPicture) || painted.some(isSharp)")
+
+        tab.server.refuses_worker = False
+        tab.click(afterward)
+        assert finished_pictures(tab) == ordinary
+        assert tab.run("all('[aria-label=Undo]')[0].disabled") == ("Moss" not in while_missing)

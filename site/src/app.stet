@@ -1,8 +1,10 @@
 import site
+import worker
 import widgets/toasts
 import widgets/tooltips
 import ./jobs { Breeder, Copier, InBrowser, Saver, Splitter }
 import ./state/commands
+import ./state/easel
 import ./state/nursery
 import ./state/studio
 import ./views/favorites { Favorites }
@@ -26,6 +28,9 @@ with Copier = InBrowser {}
 claim never uses studio.set_fern except [nursery.adopt, Shelf]
 claim never uses studio.set_specimen except [Favorites, share.open_link]
 claim never uses studio.reshape except [FramesPanel, Overlay]
+
+// Breeding and splitting explain a missing worker. Any other picture goes through the easel.
+claim never uses worker.Workers except [Breeder.breed, Splitter.split, easel.paint_in_worker]
 
 view Page() {
   <div class="dark page" on.keydown={commands.press(event)}>

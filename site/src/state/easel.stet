@@ -59,6 +59,9 @@ fn is_in_sight(canvas: HTMLCanvasElement) -> Bool {
 }
 
 fn paint_in_worker(canvas: HTMLCanvasElement, picture: Picture) {
+  // No picture is given up on.
+  claim show_pixels called
+
   (pixels, width) = await worker.run(() => picture.pixels_and_width()) else return
   show_pixels(canvas, pixels, width)
 }
