@@ -48,3 +48,9 @@ with open_tab() as tab:
         tab.click(afterward)
         assert finished_pictures(tab) == ordinary
         assert tab.run("all('[aria-label=Undo]')[0].disabled") == ("Moss" not in while_missing)
+
+    # After ten idle seconds, the page keeps just one worker. That's enough, if no more can be had.
+    time.sleep(12)
+    tab.server.refuses_worker = True
+    start = tab.click("Breed again")
+    tab.wait_for(f"painted.filter(it => it.ms > {start} && it.canvas.closest('.offer')).length == 9")

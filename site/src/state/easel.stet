@@ -19,9 +19,11 @@ pub type Picture = stone(Side, seed: Int) | stain(Fern, Mineral, Exposure) | chi
 data Job { canvas: HTMLCanvasElement, picture: Picture }
 
 var urgent_count = 0
+var picture_count = 0
 var backlog: List<Job> = []
 
 live has_spare_time = @urgent_count == 0 and not nursery.is_breeding
+live jobs_done = nursery.brood_count + @picture_count
 
 pub fn paint(canvas: HTMLCanvasElement, picture: Picture) {
   @urgent_count += 1
@@ -62,8 +64,16 @@ fn paint_in_worker(canvas: HTMLCanvasElement, picture: Picture) {
   // No picture is given up on.
   claim show_pixels called
 
-  (pixels, width) = await worker.run(() => picture.pixels_and_width()) else return
-  show_pixels(canvas, pixels, width)
+  loop {
+    done_before = @jobs_done
+    if await worker.run(() => picture.pixels_and_width()) is some((pixels, width)) {
+      @picture_count += 1
+      return show_pixels(canvas, pixels, width)
+    }
+
+    // A worker couldn't be fetched. Another job's end shows that there's one to be had.
+    await until @jobs_done > done_before
+  }
 }
 
 fn Picture.pixels_and_width(self) -> (List<u8>, Int) {

@@ -13,6 +13,7 @@ pub var wildness = Wildness.bold
 var measured: MeasuredBrood? = none
 var seed = new_seed()
 pub var is_breeding = true
+pub var brood_count = 0
 
 pub live latest = @measured?.brood
 pub live has_failed = not @is_breeding and @measured is none
@@ -29,7 +30,9 @@ task keep_breeding {
 
   // This lets a slider come to rest.
   await sleep(60ms)
-  if await Breeder.breed() is not :bred {
+  if await Breeder.breed() is :bred {
+    @brood_count += 1
+  } else {
     @measured = none
     toasts.show("No mutations could be bred. Check your connection.")
   }
