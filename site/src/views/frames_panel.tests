@@ -38,6 +38,31 @@ test "a slider's whole drag is one step" {
   expect formulas(tab) == before and tab.is_disabled("Undo")
 }
 
+test "Escape ends a slider's drag, and the next drag works as usual" {
+  set_time_limit(120s)
+  tab = open_page()
+  before = formulas(tab)
+  tab.point_at("Turn", 46.0, 13.0)
+  tab.pointer_down()
+  tab.point_at("Turn", 80.0, 13.0)
+  expect formulas(tab) != before
+  tab.press("escape")
+  tab.point_at("Turn", 100.0, 13.0)
+  expect tab.value("Turn") == "-56" and formulas(tab) == before
+  tab.pointer_up()
+  wait(1s)
+  expect tab.value("Turn") == "-56" and tab.texts(css(".reading"))[0] == "-56°"
+  expect formulas(tab) == before and tab.is_disabled("Undo") and tab.is_focused("Turn")
+  expect tab.count(css(".offer[aria-disabled=false]")) == 9
+
+  tab.pointer_down()
+  tab.point_at("Turn", 110.0, 13.0)
+  tab.pointer_up()
+  expect formulas(tab) != before
+  tab.click("Undo")
+  expect formulas(tab) == before and tab.is_disabled("Undo")
+}
+
 test "turning the stem by the arrow keys doesn't skew it" {
   set_time_limit(120s)
   tab = open_page()
