@@ -82,19 +82,34 @@ fn copied_link(tab: BrowserTab) -> Text? {
   tab.copied()
 }
 
-// Puts a finger on a slider or on a piece of the overlay, and slides it a little way.
-fn slide(tab: BrowserTab, control: Str) {
+data Spot { target: Text, x: F64, y: F64 }
+
+// Where to press a slider or a piece of the overlay, and two spots to slide it to.
+fn path_on(tab: BrowserTab, control: Str) -> List<Spot> {
   box = tab.bounding_box(control)
-  if handles.has(control) {
-    stage = tab.bounding_box(overlay)
-    x = (box.x + box.width / 2.0 - stage.x) * 1000.0 / stage.width
-    y = (box.y + box.height / 2.0 - stage.y) * 1000.0 / stage.height
-    tab.finger_down(overlay, x, y)
-    tab.finger_move(overlay, x + 40.0, y)
-  } else {
-    tab.finger_down(control, box.width * 0.6, box.height / 2.0)
-    tab.finger_move(control, box.width * 0.8, box.height / 2.0)
+  if not handles.has(control) {
+    return [0.6, 0.8, 0.9].map(it => Spot {
+      target: control,
+      x: box.width * it,
+      y: box.height / 2.0,
+    })
   }
+
+  stage = tab.bounding_box(overlay)
+  x = (box.x + box.width / 2.0 - stage.x) * 1000.0 / stage.width
+  y = (box.y + box.height / 2.0 - stage.y) * 1000.0 / stage.height
+  [0.0, 40.0, 60.0].map(it => Spot { target: overlay, x: x + it, y })
+}
+
+fn press_at(tab: BrowserTab, spot: Spot, is_finger: Bool) {
+  if is_finger { return tab.finger_down(spot.target, spot.x, spot.y) }
+  tab.point_at(spot.target, spot.x, spot.y)
+  tab.pointer_down()
+}
+
+fn move_to(tab: BrowserTab, spot: Spot, is_finger: Bool) {
+  Spot { target, x, y } = spot
+  if is_finger { tab.finger_move(target, x, y) } else { tab.point_at(target, x, y) }
 }
 
 test "a touch on any control is kept if it's lifted, dropped if it's interrupted, and never hangs" {
@@ -102,7 +117,9 @@ test "a touch on any control is kept if it's lifted, dropped if it's interrupted
   (tab, is_lifted) = (open_page(), each(true, false))
   (frond, its_link) = (formulas(tab), copied_link(tab))
   for control in Dial.all.map(dial => "{dial.label}") + handles {
-    slide(tab, control)
+    path = path_on(tab, control)
+    press_at(tab, path[0], true)
+    move_to(tab, path[1], true)
     dragged = formulas(tab)
     expect dragged != frond
     if is_lifted { tab.finger_up() } else { tab.cancel_touch() }
@@ -112,5 +129,37 @@ test "a touch on any control is kept if it's lifted, dropped if it's interrupted
     expect tab.has_text(css("#sifted"), "Measured")
     if is_lifted { tab.click("Undo") }
     wait(400ms)
+  }
+}
+
+// The frame's numbers, and where each slider's thumb is.
+fn panel(tab: BrowserTab) -> List<Text> {
+  formulas(tab) + Dial.all.map(dial => tab.value(dial.label))
+}
+
+// Each of these takes a drag back. The sliders try them in turn, and then so do the handles.
+const ways_out: List<List<Text>> = [
+  ["escape"],
+  ["shift", "escape"],
+  ["ctrl+z"],
+  ["escape", "escape"],
+]
+
+test "once a drag of any control is taken back, it changes nothing until it's let go" {
+  set_time_limit(5m)
+  (tab, is_finger) = (open_page(), each(true, false))
+  frond = panel(tab)
+  for index, control in Dial.all.map(dial => "{dial.label}") + handles {
+    path = path_on(tab, control)
+    press_at(tab, path[0], is_finger)
+    move_to(tab, path[1], is_finger)
+    for key in ways_out[index % ways_out.size] { tab.press(key) }
+    expect panel(tab) == frond
+    move_to(tab, path[2], is_finger)
+    expect panel(tab) == frond
+    if is_finger { tab.finger_up() } else { tab.pointer_up() }
+    wait(500ms)
+    expect panel(tab) == frond and tab.is_disabled("Undo")
+    expect tab.has_text(css("#sifted"), "Measured")
   }
 }
