@@ -19,6 +19,7 @@ live for_this_tab = storage.slot("tab_specimen", @for_next_visit.value, area: :s
 // This leaves out a gesture that's still going on.
 pub var settled = @for_this_tab.value
 pub var drag: Drag? = none
+pub var gestures_ended = 0
 
 // The fern as the latest gesture left it.
 pub var last_shaped: Fern? = none
@@ -75,6 +76,7 @@ pub fn settle() {
 pub fn cancel_gesture() {
   @draft = none
   @drag = none
+  @gestures_ended += 1
 }
 
 pub fn select(index: Int) {

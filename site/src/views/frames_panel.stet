@@ -60,8 +60,21 @@ view PartButtons(index: Int, is_locked: Bool) {
 
 view Slider(dial: Dial) {
   var dialer = Dialer(dial)
+  var is_held = false
+  var replacements = 0
 
   live reading = dial.reading(Pose.of(studio.part.frame))
+
+  // A browser drags a slider until it's let go. So if the gesture ends sooner, as it does at Escape
+  // or Undo, a new slider takes this one's place.
+  task end_drag {
+    restart on studio.gestures_ended
+
+    if not @is_held { return }
+    @is_held = false
+    @replacements += 1
+    Window.focus("dial-{dial.name}")
+  }
 
   <div class="dial">
     <span>{dial.label}</span>
@@ -69,19 +82,33 @@ view Slider(dial: Dial) {
     // A slanting finger can go on moving it after a scroll has canceled the pointer.
     <input
       type="range"
+      id="dial-{dial.name}"
+      key={@replacements}
       aria-label={dial.label}
       min={dial.low}
       max={dial.high}
       value={@reading}
       on.input={studio.reshape(frame => @dialer.move(frame, value))}
       on.change={studio.settle()}
-      on.pointerup={studio.settle()}
-      on.pointercancel={studio.cancel_gesture()}
+      on.pointerdown={@is_held = event.button == 0}
+      on.pointerup={
+        @is_held = false
+        studio.settle()
+      }
+      on.pointercancel={
+        @is_held = false
+        studio.cancel_gesture()
+      }
       on.touchcancel={studio.cancel_gesture()}
-      on.keyup={studio.settle()}
+      on.keyup={if moves_a_slider(event.key) { studio.settle() }}
     />
     <span class="reading">"{@reading}{dial.suffix}"</span>
   </div>
+}
+
+// Any other key may be let go in the middle of a drag.
+fn moves_a_slider(key: Str) -> Bool {
+  key.starts_with("Arrow") or key is "Home" | "End" | "PageUp" | "PageDown"
 }
 
 view Numbers(frame: Frame) {
