@@ -12,7 +12,7 @@ FAVORITES = [favorite(number) for number in range(400)]
 # in a lull between other pictures.
 MOST_AHEAD = 8
 
-OTHERS = "all('canvas').filter(canvas => !canvas.closest('.favorite'))"
+OTHERS = "all('canvas:not(#stain, .favorite canvas)')"
 IN_SIGHT = """all('.favorite canvas').filter(canvas => {
   const box = canvas.getBoundingClientRect();
   return box.bottom > 0 && box.top < innerHeight;
@@ -33,9 +33,15 @@ def expect_first(tab, what, canvases, start=0):
 
 
 def expect_others_first(tab, when, start=0):
-    tab.wait_for("all('.offer[aria-disabled=false]').length == 9 && painted.some(isSharp)")
+    tab.wait_for("all('.offer[aria-disabled=false]').length == 9")
+    tab.wait_for("all('#stain')[0].width > 1000")
     expect_first(tab, f"{when}, the mutations", "all('.offer canvas')", start)
-    expect_first(tab, f"{when}, all but the favorites", OTHERS, start)
+    expect_first(tab, f"{when}, the stone and the starters too", OTHERS, start)
+
+    # The sharp fern is asked for 120 ms after its last draft. A fast machine is idle until then.
+    draft = tab.run("painted.findLast(it => it.canvas.id == 'stain' && !isSharp(it)).ms")
+    if draft > start:
+        expect_first(tab, f"{when}, the sharp fern", "all('#stain')", draft + 120)
 
 
 with open_tab() as tab:
