@@ -8,9 +8,10 @@ from chromium import favorite, open_tab
 
 FAVORITES = [favorite(number) for number in range(400)]
 
-# The page draws four favorites at a time, and finishes those that it has begun. Four more may begin
-# in a lull between other pictures.
-MOST_AHEAD = 8
+# The page draws this many favorites at a time, and finishes those that it has begun. As many more
+# may begin in a lull between other pictures.
+AT_A_TIME = 4
+MOST_AHEAD = 2 * AT_A_TIME
 
 OTHERS = "all('canvas:not(#stain, .favorite canvas)')"
 IN_SIGHT = """all('.favorite canvas').filter(canvas => {
@@ -19,14 +20,15 @@ IN_SIGHT = """all('.favorite canvas').filter(canvas => {
 })"""
 
 
-def expect_first(tab, what, canvases, start=0):
+def expect_first(tab, what, canvases, start=0, stragglers=0):
     """Since `start`, these canvases have got their pictures ahead of the other favorites."""
     tab.wait_for(f"{canvases}.every(hasPicture)")
     end, ahead = tab.run(f"""{{
       const wanted = {canvases};
-      const end = painted.findLast(it => wanted.includes(it.canvas)).ms;
-      const between = painted.filter(it => {start} < it.ms && it.ms < end).map(it => it.canvas);
-      [end, between.filter(it => it.closest('.favorite') && !wanted.includes(it)).length];
+      const times = painted.filter(it => wanted.includes(it.canvas)).map(it => it.ms);
+      const until = times.at(-1 - {stragglers});
+      const between = painted.filter(it => {start} < it.ms && it.ms < until).map(it => it.canvas);
+      [times.at(-1), between.filter(it => it.closest('.favorite') && !wanted.includes(it)).length];
     }}""")
     print(f"{what}: {end - start:.0f} ms, after {ahead} other favorites")
     assert ahead <= MOST_AHEAD
@@ -60,7 +62,9 @@ with open_tab() as tab:
 
         for index in [399, 200]:
             start = tab.run(f"all('.favorite')[{index}].scrollIntoView(); performance.now()")
-            expect_first(tab, f"scrolling to favorite {index + 1}", IN_SIGHT, start)
+
+            # The last few may be overtaken by pictures that began after them.
+            expect_first(tab, f"scrolling to favorite {index + 1}", IN_SIGHT, start, AT_A_TIME)
 
     # Those that are out of sight follow.
     tab.wait_for("all('.favorite canvas').every(hasPicture)")
