@@ -20,13 +20,15 @@ main {
   margin-top: 14px;
 }
 
-.center { grid-area: center }
+/* The stone stays in view while the favorites beside it scroll. */
+.center { grid-area: center; position: sticky; top: 14px }
 .left { grid-area: left }
 .right { grid-area: right }
 .left, .right { display: grid; gap: 18px; min-width: 0 }
 
 @media (max-width: 1060px) {
   main { grid-template: "center center" "left right" / 1fr 1fr }
+  .center { position: static }
 }
 
 @media (max-width: 640px) {

@@ -1,5 +1,8 @@
 // Steps and questions that the page tests share.
+import json
 import test_tabs { BrowserTab, css, open_tab, wait }
+import ./picture/specimen { Specimen }
+import ./rules/starters { Starter }
 
 pub const stain = css("#stain")
 pub const overlay = css("#frames")
@@ -44,4 +47,15 @@ pub fn formulas(tab: BrowserTab) -> List<Text> { tab.texts(css(".formulas p")) }
 
 pub fn favorite_names(tab: BrowserTab) -> List<Text> {
   List.filled_by(tab.count(css(".favorite")), i => tab.name_of(css(".favorite:nth-child({i + 1})")))
+}
+
+// Each is Crozier, with its second frame at its own height.
+pub fn save_favorites(tab: BrowserTab, count: Int) {
+  specimens = List.filled_by(count, number => {
+    var fern = Starter.crozier.fern()
+    fern.parts[1].frame.f += number
+    Specimen { fern }
+  })
+
+  tab.store(:local, "favorites", json.encode(specimens))
 }

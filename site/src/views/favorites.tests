@@ -1,5 +1,5 @@
 import test_tabs { css, wait }
-import ../driving { favorite_names, formulas, open_page, unread_notice }
+import ../driving { favorite_names, formulas, open_page, save_favorites, stain, unread_notice }
 import ../picture/specimen { Specimen }
 import ../rules/starters { Starter }
 
@@ -102,4 +102,29 @@ test "favorites that aren't a list are explained and set aside, and having none 
   tab.click("Favorite")
   expect favorite_names(tab) == names_of([:frond])
   expect tab.stored(:local, "favorites.unread") == `[{"fern":`
+}
+
+test "the whole stone stays in view beside the last of many favorites" {
+  set_time_limit(120s)
+  tab = open_page()
+  save_favorites(tab, 60)
+  for (width, height) in [(1440, 900), (1070, 600), (1920, 1080)] {
+    tab.resize(width, height)
+    tab.scroll_by(css("html"), 0.0, 100_000.0)
+    for target in [css(".favorite:last-child"), stain] {
+      box = tab.bounding_box(target)
+      expect box.y >= 0.0 and box.y + box.height <= F64(height)
+    }
+  }
+}
+
+test "the stone doesn't cover the favorites where they're below it" {
+  set_time_limit(120s)
+  tab = open_page()
+  save_favorites(tab, 60)
+  for width in [1060, 390] {
+    tab.resize(width, 800)
+    tab.scroll_by(css("html"), 0.0, 100_000.0)
+    expect tab.bounding_box(stain).y + tab.bounding_box(stain).height < 0.0
+  }
 }
