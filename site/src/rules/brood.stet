@@ -1,7 +1,8 @@
-// Breeds many mutations, and offers some of those that are neither dust nor blobs.
+// Breeds many mutations or hybrids, and offers some of those that are neither dust nor blobs.
 import random
 import ./coverage { Percent, coverage }
 import ./fern { Fern }
+import ./hybrid { hybrids_of }
 import ./mutation { Wildness, inherits, mutate }
 
 pub const brood_size = 9
@@ -18,18 +19,29 @@ pub const usual_range = Range { low: 20, high: 80 }
 
 pub data Offspring { fern: Fern, coverage: Percent }
 
-// `tried` has the coverage of every mutation that was measured, whether or not it's offered.
-pub data Brood { parent: Fern, range: Range, offspring: List<Offspring>, tried: List<Percent> }
-  where every child in offspring { inherits(child.fern, parent) and range.has(child.coverage) }
+// The offspring are hybrids if there's a mate, and otherwise mutations. `tried` has the coverage of
+// every fern that was measured, whether or not it's offered.
+pub data Brood {
+  parent: Fern,
+  mate: Fern? = none,
+  range: Range,
+  offspring: List<Offspring>,
+  tried: List<Percent>,
+}
+  where every child in offspring {
+    (mate is not none or inherits(child.fern, parent)) and range.has(child.coverage)
+  }
 
 // A brood whose percents are known to be its offspring's own. Only plain data can come out of Wasm,
-// and a `where` on Brood would measure each fern again, so this is what the page keeps.
-pub type MeasuredBrood { pub readonly brood: Brood }
+// and a `where` on Brood would measure each fern again, so this is what the page keeps. It shows
+// nine at a time, beginning with the one at `start`.
+pub type MeasuredBrood { pub readonly brood: Brood, pub readonly start: Size = 0 }
   claim every child in @brood.offspring { child.coverage == coverage(child.fern) }
+  claim @start % brood_size == 0 and (@start == 0 or @start < @brood.offspring.size)
 
 pub fn MeasuredBrood.new(take brood: Brood) -> MeasuredBrood {
   proved require every child in brood.offspring { child.coverage == coverage(child.fern) }
-  claim result.brood == old brood
+  claim result.brood == old brood and result.start == 0
 
   MeasuredBrood { brood }
 }
@@ -37,7 +49,7 @@ pub fn MeasuredBrood.new(take brood: Brood) -> MeasuredBrood {
 pub fn Range.has(self, percent: Percent) -> Bool { @low <= percent <= @high }
 
 pub fn breed(parent: Fern, range: Range, wildness: Wildness, seed: Int) -> Brood {
-  claim result.parent == parent and result.range == range
+  claim result.parent == parent and result.mate is none and result.range == range
   claim every child in result.offspring { child.coverage == coverage(child.fern) }
   claim every child in result.offspring { child.fern != parent }
 
@@ -85,23 +97,53 @@ pub spec fn first_nine(ferns: [Fern], range: Range) -> [Fern] {
   in_range[..min(in_range.size, 9)]
 }
 
-// Breeding takes a moment, and the fern, its locks or the range may have changed meanwhile.
-pub fn Brood.is_for(self, fern: Fern, range: Range) -> Bool { @parent == fern and @range == range }
+pub fn cross(parent: Fern, mate: Fern, range: Range, seed: Int) -> Brood {
+  claim result.parent == parent and result.mate == mate and result.range == range
+  claim every child in result.offspring { child.coverage == coverage(child.fern) }
+  claim result.tried == hybrids_of(parent, mate).map(coverage)
 
-// What may be chosen by someone who now has this fern and this range.
-pub fn MeasuredBrood.offers(self, fern: Fern, range: Range) -> List<Offspring> {
-  claim if @brood.is_for(fern, range) { result == @brood.offspring }
+  measured = hybrids_of(parent, mate).map(fern => Offspring { fern, coverage: coverage(fern) })
+  var offspring = measured.filter(child => range.has(child.coverage)), rng = random.new(seed)
+  rng.shuffle(edit offspring)
+  Brood { parent, mate, range, offspring, tried: measured.map(child => child.coverage) }
+}
+
+// Breeding takes a moment, and the fern, its locks, the mate or the range may have changed
+// meanwhile.
+pub fn Brood.is_for(self, fern: Fern, mate: Fern?, range: Range) -> Bool {
+  @parent == fern and @mate == mate and @range == range
+}
+
+pub fn MeasuredBrood.shown(self) -> List<Offspring> {
+  claim if @brood.offspring.size <= 9 { result == @brood.offspring }
+
+  @brood.offspring[@start..].first_items(brood_size).list()
+}
+
+pub fn MeasuredBrood.has_others(self) -> Bool { @brood.offspring.size > brood_size }
+
+// Goes on to the next nine or the rest, and starts over once all have been shown.
+pub fn MeasuredBrood.show_next(edit self) {
+  @start = if @start + brood_size < @brood.offspring.size { @start + brood_size } else { 0 }
+}
+
+// What may be chosen by someone who now has this fern, this mate and this range.
+pub fn MeasuredBrood.offers(self, fern: Fern, mate: Fern?, range: Range) -> List<Offspring> {
+  claim if @brood.is_for(fern, mate, range) { result == @shown() }
   claim every child in result { range.low <= child.coverage <= range.high }
 
   // Nobody is offered a fern that measures outside their range, whatever its label says.
   claim every child in result { range.low <= coverage(child.fern) <= range.high }
 
-  // Nobody loses a frame that they've locked.
+  // Nobody loses a frame that they've locked, and in a mutation it keeps its place too.
   claim every child in result {
     every i in 0..fern.parts.size {
-      if fern.parts[i].is_locked { child.fern.parts.get(i) == fern.parts[i] }
+      if fern.parts[i].is_locked {
+        child.fern.parts.has(fern.parts[i])
+          and (mate is not none or child.fern.parts.get(i) == fern.parts[i])
+      }
     }
   }
 
-  if @brood.is_for(fern, range) { @brood.offspring } else { [] }
+  if @brood.is_for(fern, mate, range) { @shown() } else { [] }
 }

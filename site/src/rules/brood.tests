@@ -90,8 +90,45 @@ test "a fern with every frame locked has no mutations" {
 test "a brood offers nothing once a lock or the range has changed" {
   var parent = Starter.frond.fern()
   brood = MeasuredBrood(breed(parent, usual_range, :bold, 1))
-  expect brood.offers(parent, usual_range).size == 9
-  expect brood.offers(parent, Range { low: 30, high: 35 }).is_empty()
+  expect brood.offers(parent, none, usual_range).size == 9
+  expect brood.offers(parent, none, Range { low: 30, high: 35 }).is_empty()
   parent.parts[0].is_locked = true
-  expect brood.offers(parent, usual_range).is_empty()
+  expect brood.offers(parent, none, usual_range).is_empty()
+}
+
+fn percents(offspring: [Offspring]) -> List<Int> { offspring.map(child => child.coverage) }
+
+test "every hybrid is measured, and those in range are shuffled" {
+  (frond, crozier) = (Starter.frond.fern(), Starter.crozier.fern())
+  (one, other) = (cross(frond, crozier, usual_range, 1), cross(frond, crozier, usual_range, 2))
+  expect one.tried.size == 14 and one.tried.count(percent => percent < 20) == 2
+  expect percents(one.offspring).sorted() == [25, 37, 37, 50, 51, 51, 51, 67, 68, 72, 79, 80]
+  expect one.offspring != other.offspring and Set.of(one.offspring) == Set.of(other.offspring)
+}
+
+test "hybrids are offered only to someone who has that mate, and mutations only with none" {
+  (frond, crozier) = (Starter.frond.fern(), Starter.crozier.fern())
+  hybrids = MeasuredBrood(cross(frond, crozier, usual_range, 1))
+  expect hybrids.offers(frond, crozier, usual_range).size == 9
+  expect hybrids.offers(frond, Starter.moss.fern(), usual_range).is_empty()
+  expect hybrids.offers(frond, none, usual_range).is_empty()
+  mutations = MeasuredBrood(breed(frond, usual_range, :bold, 1))
+  expect mutations.offers(frond, crozier, usual_range).is_empty()
+}
+
+test "however many hybrids there are, they're shown nine at a time, and then over again" {
+  (count, sizes) = each((0, [0].list()), (9, [9].list()), (10, [9, 1].list()), (18, [9, 9].list()))
+  all = cross(Starter.frond.fern(), Starter.dendrite.fern(), Range { low: 0, high: 100 }, 1)
+  var brood = MeasuredBrood(Brood { ..all, offspring: all.offspring[..count] })
+  expect brood.has_others() == (sizes.size > 1)
+  for _ in 0..2 {
+    var seen = List<Offspring>()
+    for size in sizes {
+      expect brood.shown().size == size
+      seen += brood.shown()
+      brood.show_next()
+    }
+
+    expect seen == all.offspring[..count]
+  }
 }

@@ -19,9 +19,9 @@ pub live latest = @measured?.brood
 pub live has_failed = not @is_breeding and @measured is none
 
 pub live is_current =
-  not @is_breeding and (@latest?.is_for(studio.specimen.fern, @range) else false)
+  not @is_breeding and (@latest?.is_for(studio.specimen.fern, none, @range) else false)
 
-pub live offers = @measured?.offers(studio.specimen.fern, @range) else []
+pub live offers = @measured?.offers(studio.specimen.fern, none, @range) else []
 
 task keep_breeding {
   restart on studio.settled.fern, @range, @wildness, @seed
