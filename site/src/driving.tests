@@ -59,3 +59,24 @@ pub fn save_favorites(tab: BrowserTab, count: Int) {
 
   tab.store(:local, "favorites", json.encode(specimens))
 }
+
+// The percents of the mutations or hybrids on offer. A dimmed brood has none.
+pub fn offered(tab: BrowserTab) -> List<Int> {
+  tab.texts(css(".offer span"))
+    .map(text => text.replace("%", "").to_int() else panic("that isn't a percent"))
+}
+
+// This doesn't wait for the hybrids.
+pub fn choose_mate(tab: BrowserTab, name: Str) {
+  tab.click("Cross with…")
+  tab.click(css(".candidate", text: name))
+}
+
+pub fn cross_with(tab: BrowserTab, name: Str) {
+  choose_mate(tab, name)
+  wait(200ms)
+}
+
+pub fn mate_name(tab: BrowserTab) -> Text? { tab.texts(css("#mate strong")).first() }
+
+pub fn sifted(tab: BrowserTab) -> Text { tab.texts(css("#sifted")).join("") }

@@ -7,7 +7,7 @@ import ./picture/stain { stain_of }
 import ./picture/stone { square_of_stone }
 import ./picture/tally { Exposure }
 import ./rules/bounds { Bounds }
-import ./rules/brood { Brood, Range, breed }
+import ./rules/brood { Brood, Range, breed, cross }
 import ./rules/coverage { Percent, coverage, landings }
 import ./rules/fern { Fern }
 import ./rules/mutation { Wildness }
@@ -26,6 +26,10 @@ export fn coverage_of(fern: Fern) -> Percent { coverage(fern) }
 
 export fn brood_of(parent: Fern, range: Range, wildness: Wildness, seed: Int) -> Brood {
   breed(parent, range, wildness, seed)
+}
+
+export fn cross_of(parent: Fern, mate: Fern, range: Range, seed: Int) -> Brood {
+  cross(parent, mate, range, seed)
 }
 
 export fn slab_pixels(specimen: Specimen, half_width: Side) -> List<u8> {

@@ -1,4 +1,5 @@
-// The mutations on offer, which are bred afresh whenever anything that they depend on changes.
+// The mutations on offer, or the hybrids if there's a mate. They're bred afresh whenever anything
+// that they depend on changes.
 import worker
 import widgets/toasts
 import ../engine
@@ -15,16 +16,21 @@ var seed = new_seed()
 pub var is_breeding = true
 pub var brood_count = 0
 
+live mate = studio.mate?.specimen.fern
+
+pub live is_crossing = studio.mate is not none
+pub live plural = if @is_crossing { "hybrids" } else { "mutations" }
 pub live latest = @measured?.brood
+pub live shown = @measured?.shown() else []
 pub live has_failed = not @is_breeding and @measured is none
 
 pub live is_current =
-  not @is_breeding and (@latest?.is_for(studio.specimen.fern, none, @range) else false)
+  not @is_breeding and (@latest?.is_for(studio.specimen.fern, @mate, @range) else false)
 
-pub live offers = @measured?.offers(studio.specimen.fern, none, @range) else []
+pub live offers = @measured?.offers(studio.specimen.fern, @mate, @range) else []
 
 task keep_breeding {
-  restart on studio.settled.fern, @range, @wildness, @seed
+  restart on studio.settled.fern, @mate, @range, @wildness, @seed
 
   @is_breeding = true
 
@@ -34,7 +40,7 @@ task keep_breeding {
     @brood_count += 1
   } else {
     @measured = none
-    toasts.show("No mutations could be bred. Check your connection.")
+    toasts.show("No {@plural} could be bred. Check your connection.")
   }
 
   @is_breeding = false
@@ -49,14 +55,24 @@ pub InWorker is Breeder {
 // This keeps the brood itself, since a proof can't trust one that a port returns.
 fn breed_in_worker() -> Breeder.breed {
   (parent, wanted, how_wild, chance) = (studio.settled.fern, @range, @wildness, @seed)
-  @measured =
+  @measured = if @mate is some(mate) {
+    await worker.run(() => MeasuredBrood(engine.cross_of(parent, mate, wanted, chance)))
+  } else {
     await worker.run(() => MeasuredBrood(engine.brood_of(parent, wanted, how_wild, chance)))
+  }
+
   if @measured is none { :no_worker } else { :bred }
 }
 
 fn new_seed() -> Int { Random.below(1 << 30) }
 
-pub fn breed_again() { @seed = new_seed() }
+pub fn breed_again() {
+  if @is_current and edit @measured is some(measured) and measured.has_others() {
+    measured.show_next()
+  } else {
+    @seed = new_seed()
+  }
+}
 
 pub fn set_range(range: Range) { @range = range }
 
@@ -65,18 +81,16 @@ pub fn set_wildness(wildness: Wildness) { @wildness = wildness }
 pub fn adopt(index: Int) {
   // These are about the range, the fern and the locks as they are at the moment of the pick.
   claim before studio.set_fern(fern) { @range.low <= coverage(fern) <= @range.high }
-  claim before studio.set_fern(fern) { inherits(fern, studio.specimen.fern) }
+  claim before studio.set_fern(fern) { @is_crossing or inherits(fern, studio.specimen.fern) }
 
   // A pick gives the fern that's in that place, and is refused just if the brood is out of date.
-  claim before studio.set_fern(fern) { @is_current and @latest?.offspring.get(index)?.fern == fern }
-  claim if old (@is_current and @latest?.offspring.get(index) is not none) {
-    studio.set_fern called
-  }
+  claim before studio.set_fern(fern) { @is_current and @shown.get(index)?.fern == fern }
+  claim if old (@is_current and @shown.get(index) is not none) { studio.set_fern called }
 
   if not @is_current { return }
   child = @offers.get(index) else return
   studio.set_fern(child.fern)
 
   // With the same seed, each generation would repeat the last one's changes.
-  breed_again()
+  @seed = new_seed()
 }

@@ -1,7 +1,7 @@
 import json
 import random
 import test_tabs { BrowserTab, css, wait }
-import ../driving { open_page }
+import ../driving { cross_with, open_page, sifted }
 import ../picture/specimen { Specimen }
 import ../rules/fern { Fern }
 import ../rules/starters { Starter }
@@ -92,6 +92,18 @@ test "with no worker, the page says so, and Breed again tries again" with Breede
   tab.click("Breed again")
   wait(1s)
   expect Breeder.breed.calls.size == 2
+}
+
+test "with no worker, a cross is explained in the same way" with Breeder = NoWorker {} {
+  set_time_limit(120s)
+  tab = open_page()
+  cross_with(tab, "Crozier")
+  expect tab.is_visible("No hybrids could be bred. Check your connection.")
+  expect sifted(tab) == "None could be measured."
+  expect tab.count(css(".offer")) == 0 and Breeder.breed.calls.size == 2
+  tab.click("Breed again")
+  wait(1s)
+  expect Breeder.breed.calls.size == 3
 }
 
 test "a change that interrupts the worker isn't taken for a failure" {

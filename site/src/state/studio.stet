@@ -1,4 +1,4 @@
-// The specimen that's being worked on, and its history.
+// The specimen that's being worked on, its mate and its history.
 import storage
 import extra/undo { History }
 import ../picture/mineral { Mineral }
@@ -11,6 +11,7 @@ import ../rules/shape { Vector }
 import ../rules/starters { Starter }
 
 pub data Drag { pointer: Int, grip: Grip, from: Vector }
+pub data Mate { name: Text, specimen: Specimen }
 
 // Each tab has its own specimen, and the next visit begins with whichever was changed last.
 live for_next_visit = storage.slot("specimen", Specimen { fern: Starter.frond.fern() })
@@ -20,6 +21,7 @@ live for_this_tab = storage.slot("tab_specimen", @for_next_visit.value, area: :s
 pub var settled = @for_this_tab.value
 pub var drag: Drag? = none
 pub var gestures_ended = 0
+pub var mate: Mate? = none
 
 // The fern as the latest gesture left it.
 pub var last_shaped: Fern? = none
@@ -115,6 +117,8 @@ pub fn set_fern(fern: Fern) {
 
   change(it => it.fern = copy fern)
 }
+
+pub fn set_mate(take mate: Mate?) { @mate = mate }
 
 pub fn set_mineral(mineral: Mineral) { change(it => it.mineral = mineral) }
 

@@ -16,3 +16,5 @@
 }
 
 .controls { display: flex; flex-wrap: wrap; align-items: center; justify-content: space-between; gap: 8px; margin-top: 14px }
+
+.lead { margin: -4px 0 8px }

@@ -5,14 +5,22 @@ import ../rules/mutation { Wildness }
 import ../state/nursery
 import ../state/studio
 import ./chip { Chip }
+import ./mates { CrossButton, PresentMate }
 import ./sieve { Sieve }
 
 pub view Mutations() {
   <section aria-labelledby="mutations-title">
     <header>
-      <h2 id="mutations-title">"Mutations"</h2>
-      <p class="hint">"Pick one to breed from it."</p>
+      <h2 id="mutations-title">
+        if nursery.is_crossing { "Hybrids" } else { "Mutations" }
+      </h2>
+      <CrossButton/>
     </header>
+    if studio.mate is some(mate) {
+      <PresentMate mate={mate}/>
+    } else {
+      <p class="hint lead">"Pick one to breed from it."</p>
+    }
     <div class="chips brood">
       for index in 0..brood_size { <Offer index={index}/> }
       if nursery.is_current and nursery.latest is some(brood) and brood.offspring.is_empty() {
@@ -25,6 +33,7 @@ pub view Mutations() {
           <button
             class="small"
             aria-pressed={nursery.wildness == wildness}
+            disabled={nursery.is_crossing}
             on.click={nursery.set_wildness(wildness)}
           >
             {wildness.label}
@@ -40,11 +49,13 @@ pub view Mutations() {
 // The last brood stays in sight until the next is ready, but it's dimmed and can't be chosen. The
 // button isn't `disabled`, since that would take the keyboard's focus away at each generation.
 view Offer(index: Int) {
-  if nursery.latest?.offspring.get(index) is some(child) {
+  if nursery.latest is some(brood) and nursery.shown.get(index) is some(child) {
+    noun = if brood.mate is none { "Mutation" } else { "Hybrid" }
+
     // The second half of a double click would pick from a brood that nobody has seen yet.
     <button
       class="plain tile offer"
-      aria-label="Mutation {index + 1}"
+      aria-label="{noun} {index + 1}"
       aria-description="It's {child.coverage}% solid."
       aria-disabled={not nursery.is_current}
       on.click={if event.click_count < 2 { nursery.adopt(index) }}
@@ -58,7 +69,11 @@ view Offer(index: Int) {
 }
 
 fn why_barren(brood: Brood) -> Str {
-  if brood.parent.parts.all(part => part.is_locked) {
+  if brood.mate is not none and brood.tried.is_empty() {
+    "No hybrid is possible. Try another mate, or fewer locks."
+  } else if brood.mate is not none {
+    "No hybrid is in your range. Widen it, or try another mate."
+  } else if brood.parent.parts.all(part => part.is_locked) {
     "Every frame is locked. Unlock one to see mutations."
   } else {
     "No mutation fell in your range. Widen it, or try wilder ones."

@@ -1,13 +1,8 @@
 import test_tabs { BrowserTab, css, wait }
-import ../driving { formulas, open_page }
+import ../driving { formulas, offered, open_page }
 import ../rules/judged { ragged_blot, upright_bar }
 
 with test_tabs
-
-fn offered(tab: BrowserTab) -> List<Int> {
-  tab.texts(css(".offer span"))
-    .map(text => text.replace("%", "").to_int() else panic("that isn't a percent"))
-}
 
 test "the mutations are in the chosen range, and one that's picked covers what it said" {
   set_time_limit(120s)

@@ -1,4 +1,4 @@
-// The range of coverage to accept, under a chart of where the latest mutations fell.
+// The range of coverage to accept, under a chart of where the latest offspring fell.
 import widgets/range_slider
 import ../engine
 import ../rules/brood { Brood, Range }
@@ -56,7 +56,7 @@ view Chart(own_coverage: Int) {
     viewBox="0 0 100 {chart_height}"
     preserveAspectRatio="none"
     role="img"
-    aria-label="How many mutations had each coverage"
+    aria-label="How many {nursery.plural} had each coverage"
   >
     <rect
       class="band"

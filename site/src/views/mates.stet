@@ -1,0 +1,73 @@
+// Choosing a mate to cross the fern with.
+import icons { Icon }
+import widgets/dialog
+import ../picture/specimen { Specimen }
+import ../rules/starters { Starter }
+import ../state/cabinet
+import ../state/studio { Mate }
+import ./chip { Chip }
+
+pub view CrossButton() {
+  var is_choosing = false
+
+  fn choose(take mate: Mate) {
+    studio.set_mate(mate)
+    @is_choosing = false
+  }
+
+  <button id="cross" class="small" aria-haspopup="dialog" on.click={@is_choosing = true}>
+    <Icon name={icons.blend}/>"Cross with…"
+  </button>
+  if @is_choosing {
+    <Chooser on.choose={choose(value)} on.close={@is_choosing = false}/>
+  }
+}
+
+view Chooser(on.choose: Mate, on.close) {
+  <dialog.Dialog class="chooser" aria-labelledby="chooser-title" on.close={on.close()}>
+    <header>
+      <h2 id="chooser-title">"Choose a mate"</h2>
+      <button class="ghost icon" aria-label="Close" on.click={on.close()}>
+        <Icon name={icons.x}/>
+      </button>
+    </header>
+    <h3>"Starters"</h3>
+    <div class="chips">
+      for starter in Starter.all {
+        mate = Mate { name: starter.label, specimen: Specimen { fern: starter.fern() } }
+        <Candidate mate={mate} can_wait={false} on.choose={on.choose(mate)}/>
+      }
+    </div>
+    <h3>"Favorites"</h3>
+    if cabinet.favorites.is_empty() {
+      <p class="hint">"Press the heart to keep a fern, and you can cross with it too."</p>
+    }
+    <div class="chips">
+      for specimen in cabinet.favorites key specimen {
+        mate = Mate { name: specimen.latin_name(), specimen }
+        <Candidate mate={mate} can_wait={true} on.choose={on.choose(mate)}/>
+      }
+    </div>
+  </dialog.Dialog>
+}
+
+view Candidate(mate: Mate, can_wait: Bool, on.choose) {
+  <button class="plain tile candidate" on.click={on.choose()}>
+    <Chip specimen={mate.specimen} can_wait={can_wait}/>
+    <small>{mate.name}</small>
+  </button>
+}
+
+pub view PresentMate(mate: Mate) {
+  // This button goes with the mate, so the focus has to move.
+  fn stop() {
+    studio.set_mate(none)
+    Window.focus("cross")
+  }
+
+  <div id="mate">
+    <Chip specimen={mate.specimen}/>
+    <p>"With " <strong>{mate.name}</strong></p>
+    <button class="small" on.click={stop()}>"Stop crossing"</button>
+  </div>
+}

@@ -1,0 +1,155 @@
+import test_tabs { BrowserTab, css, open_blank_tab, role, wait }
+import ../driving {
+  choose_mate, cross_with, formulas, mate_name, offered, open_page, save_favorites, sifted,
+}
+
+with test_tabs
+
+const crozier_hybrids: List<Int> = [25, 37, 37, 50, 51, 51, 51, 67, 68, 72, 79, 80]
+const none_possible = "No hybrid is possible. Try another mate, or fewer locks."
+const last_favorite = css("h3:last-of-type + .chips .candidate:last-child")
+
+// The percents of the nine in sight, and of those that Breed again shows next.
+fn two_showings(tab: BrowserTab) -> List<Int> {
+  first = offered(tab)
+  tab.click("Breed again")
+  (first + offered(tab)).sorted()
+}
+
+fn offers_mutations(tab: BrowserTab) -> Bool {
+  mate_name(tab) is none
+    and tab.attribute("Mutation 9", "aria-disabled") == "false"
+    and ["Gentle", "Bold", "Wild"].all(label => tab.is_enabled(label))
+}
+
+fn cross_with_last_favorite(tab: BrowserTab) {
+  tab.click("Cross with…")
+  tab.click(last_favorite)
+  wait(200ms)
+}
+
+test "crossing Frond with Crozier offers twelve hybrids, nine at a time, and changes nothing else" {
+  set_time_limit(120s)
+  tab = open_page()
+  frond = formulas(tab)
+  cross_with(tab, "Crozier")
+  expect formulas(tab) == frond and tab.is_disabled("Undo") and mate_name(tab) == "Crozier"
+  expect ["Gentle", "Bold", "Wild"].all(label => tab.is_disabled(label))
+  expect sifted(tab) == "Measured 14: 2 too dusty, 12 in range, 0 too solid."
+  expect tab.count(css(".bar.accepted")) == 9 and tab.count(css(".bar:not(.accepted)")) == 1
+
+  first = offered(tab)
+  expect first.size == 9 and two_showings(tab) == crozier_hybrids
+  tab.click("Breed again")
+  expect offered(tab) == first
+
+  tab.click("Stop crossing")
+  wait(200ms)
+  expect offers_mutations(tab) and formulas(tab) == frond and tab.is_disabled("Undo")
+}
+
+test "a lock leaves fewer hybrids, and a reload keeps the lock but forgets the mate" {
+  set_time_limit(120s)
+  tab = open_page()
+  cross_with(tab, "Crozier")
+  tab.click("Lock frame 1")
+  wait(200ms)
+  expect sifted(tab).starts_with("Measured 7:") and offered(tab).sorted() == [37, 37, 50, 51, 72]
+  tab.click("Breed again")
+  wait(200ms)
+  expect offered(tab).sorted() == [37, 37, 50, 51, 72]
+  tab.reload()
+  wait(1s)
+  expect offers_mutations(tab) and tab.attribute("Lock frame 1", "aria-pressed") == "true"
+  expect tab.texts(css("#own-coverage")) == ["Your fern is 73% solid."]
+}
+
+test "a fern that's crossed with itself has no hybrids, and the page says so" {
+  set_time_limit(120s)
+  tab = open_page()
+  cross_with(tab, "Frond")
+  expect tab.is_visible(none_possible) and tab.count(css(".offer")) == 0
+  expect sifted(tab) == "Measured 0: 0 too dusty, 0 in range, 0 too solid."
+}
+
+test "a favorite pairs whatever its order, and stays the mate when it's no longer a favorite" {
+  set_time_limit(120s)
+  tab = open_page(
+    "/?fern=iron_100.0.0.2200.0.0_-402.1902.1236.618.0.800_691.-2923.1553.1302.0.1600_8636.2153.-2153.8636.0.2000"
+  )
+  for label in ["Favorite", "Frond", "Manganese"] { tab.click(label) }
+  name = tab.name_of(css(".favorite"))
+  cross_with_last_favorite(tab)
+  expect mate_name(tab) == name and two_showings(tab) == crozier_hybrids
+
+  for target in [css(".favorite"), "Favorite", "Frond"] { tab.click(target) }
+  wait(200ms)
+  expect tab.count(css(".favorite")) == 0
+  expect mate_name(tab) == name and two_showings(tab) == crozier_hybrids
+}
+
+test "frames that both ferns have make no more hybrids" {
+  set_time_limit(120s)
+  tab = open_page()
+  for label in ["Crozier", "Add", "Add", "Add", "Add", "Favorite"] { tab.click(label) }
+  for label in ["Frond", "Add", "Add", "Add", "Add"] { tab.click(label) }
+  cross_with_last_favorite(tab)
+  expect sifted(tab).starts_with("Measured 14:")
+}
+
+type Change = fern | lock | range | mate
+
+test "after a change, the mate stays, and the old hybrids are dimmed and can't be picked" {
+  set_time_limit(120s)
+  tab = open_page()
+  cross_with(tab, "Crozier")
+  for change in Change.all {
+    match change {
+      :fern => tab.click("Flip")
+      :lock => tab.click("Lock frame 4")
+      :range => tab.type("Least coverage", "0")
+      :mate => choose_mate(tab, "Plume")
+    }
+
+    saved = tab.stored(:session, "tab_specimen")
+    expect tab.attribute("Hybrid 1", "aria-disabled") == "true" and sifted(tab) == "Measuring…"
+    tab.press_in("Hybrid 1", "enter")
+    wait(200ms)
+    expect tab.stored(:session, "tab_specimen") == saved
+    expect tab.attribute("Hybrid 1", "aria-disabled") == "false"
+    expect mate_name(tab) == if change == :mate { "Plume" } else { "Crozier" }
+  }
+}
+
+test "a mate can be chosen and given up from the keyboard, which keeps its place" {
+  set_time_limit(120s)
+  tab = open_page()
+  tab.press_in("Cross with…", "enter")
+  expect tab.is_visible(role(:dialog))
+  tab.press("escape")
+  expect offers_mutations(tab) and tab.is_focused("Cross with…")
+
+  for key in ["enter", "tab", "tab", "tab", "enter"] { tab.press(key) }
+  expect mate_name(tab) == "Crozier" and tab.is_focused("Cross with…")
+  for key in ["tab", "enter"] { tab.press(key) }
+  expect mate_name(tab) is none and tab.is_focused("Cross with…")
+}
+
+test "a mate can be chosen by touch on a phone, and everything fits" {
+  set_time_limit(120s)
+  tab = open_blank_tab()
+  tab.add_touch_screen()
+  tab.resize(340, 700)
+  tab.visit("/")
+  tab.set_frame_rate(10)
+  save_favorites(tab, 20)
+  tab.tap("Cross with…")
+  box = tab.bounding_box(role(:dialog))
+  expect box.x >= 0.0 and box.x + box.width <= 340.0 and box.y + box.height <= 700.0
+  expect not tab.overflows_horizontally(role(:dialog))
+  tab.tap(last_favorite)
+  wait(200ms)
+  expect offered(tab).size == 9 and not tab.overflows_horizontally(css("html"))
+  tab.tap("Stop crossing")
+  expect mate_name(tab) is none
+}
