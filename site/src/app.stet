@@ -23,9 +23,10 @@ with Splitter = InBrowser {}
 with Saver = InBrowser {}
 with Copier = InBrowser {}
 
-// A mutation can't get round `adopt`. Any other new fern is a starter, a favorite or a link, and
-// only the frames' own controls can reshape one.
-claim never uses studio.set_fern except [nursery.adopt, Shelf]
+// A mutation or a hybrid can't get round `adopt`. Any other new fern is a starter, a favorite or a
+// link, and only the frames' own controls can reshape one.
+claim never uses studio.set_offspring except [nursery.adopt]
+claim never uses studio.set_fern except [Shelf]
 claim never uses studio.set_specimen except [Favorites, share.open_link]
 claim never uses studio.reshape except [FramesPanel, Overlay]
 

@@ -66,6 +66,12 @@ pub fn offered(tab: BrowserTab) -> List<Int> {
     .map(text => text.replace("%", "").to_int() else panic("that isn't a percent"))
 }
 
+// What's on the stone, as the tab has saved it.
+pub fn specimen_in(tab: BrowserTab) -> Specimen {
+  text = tab.stored(:session, "tab_specimen") else return Specimen { fern: Starter.frond.fern() }
+  json.try_decode<Specimen>(text) else panic("the saved specimen can't be read")
+}
+
 // This doesn't wait for the hybrids.
 pub fn choose_mate(tab: BrowserTab, name: Str) {
   tab.click("Cross with…")

@@ -80,16 +80,16 @@ pub fn set_wildness(wildness: Wildness) { @wildness = wildness }
 
 pub fn adopt(index: Int) {
   // These are about the range, the fern and the locks as they are at the moment of the pick.
-  claim before studio.set_fern(fern) { @range.low <= coverage(fern) <= @range.high }
-  claim before studio.set_fern(fern) { @is_crossing or inherits(fern, studio.specimen.fern) }
+  claim before studio.set_offspring(fern) { @range.low <= coverage(fern) <= @range.high }
+  claim before studio.set_offspring(fern) { @is_crossing or inherits(fern, studio.specimen.fern) }
 
   // A pick gives the fern that's in that place, and is refused just if the brood is out of date.
-  claim before studio.set_fern(fern) { @is_current and @shown.get(index)?.fern == fern }
-  claim if old (@is_current and @shown.get(index) is not none) { studio.set_fern called }
+  claim before studio.set_offspring(fern) { @is_current and @shown.get(index)?.fern == fern }
+  claim if old (@is_current and @shown.get(index) is not none) { studio.set_offspring called }
 
   if not @is_current { return }
   child = @offers.get(index) else return
-  studio.set_fern(child.fern)
+  studio.set_offspring(child.fern)
 
   // With the same seed, each generation would repeat the last one's changes.
   @seed = new_seed()

@@ -13,12 +13,18 @@ import ../rules/starters { Starter }
 pub data Drag { pointer: Int, grip: Grip, from: Vector }
 pub data Mate { name: Text, specimen: Specimen }
 
+// What a step of the history leads to. Only the pick of a hybrid has a mate, which Undo brings
+// back.
+data Version { specimen: Specimen, picked_with: Mate? = none }
+
 // Each tab has its own specimen, and the next visit begins with whichever was changed last.
 live for_next_visit = storage.slot("specimen", Specimen { fern: Starter.frond.fern() })
 live for_this_tab = storage.slot("tab_specimen", @for_next_visit.value, area: :session)
 
+var version = Version { specimen: @for_this_tab.value }
+
 // This leaves out a gesture that's still going on.
-pub var settled = @for_this_tab.value
+pub live settled = @version.specimen
 pub var drag: Drag? = none
 pub var gestures_ended = 0
 pub var mate: Mate? = none
@@ -32,7 +38,7 @@ var last_selected = 1
 
 // What the tab opened with, or got from a link, until it's changed.
 var untouched: Specimen? = @settled
-var history = History<Specimen>.new()
+var history = History<Version>.new()
 
 pub live selected = min(@last_selected, @settled.fern.parts.size - 1)
 pub live specimen = with_draft()
@@ -68,7 +74,7 @@ pub fn reshape(make_frame: fn(Frame) -> Frame) {
 pub fn settle() {
   if @draft is not none {
     drafted = with_draft()
-    @history.change(edit @settled, it => it = copy drafted)
+    step_to(Version { specimen: drafted })
     @last_shaped = drafted.fern
   }
 
@@ -99,9 +105,15 @@ pub fn drag_to(spot: Vector) {
   if @drag is some(drag) { reshape(frame => drag.grip.pull(frame, drag.from, spot)) }
 }
 
+fn step_to(take next: Version) {
+  if next.specimen != @settled { @history.record(replace(edit @version, next)) }
+}
+
 fn change(make_change: fn(edit Specimen)) {
   settle()
-  @history.change(edit @settled, make_change)
+  var changed = @settled
+  make_change(edit changed)
+  step_to(Version { specimen: changed })
 }
 
 pub fn set_specimen(specimen: Specimen) { change(it => it = copy specimen) }
@@ -116,6 +128,15 @@ pub fn set_fern(fern: Fern) {
   claim @settled.fern == fern and @draft is none
 
   change(it => it.fern = copy fern)
+}
+
+// Picking a mutation or a hybrid ends any crossing.
+pub fn set_offspring(fern: Fern) {
+  claim @settled.fern == fern and @draft is none
+  claim @settled.mineral == old @settled.mineral and @mate is none
+
+  settle()
+  step_to(Version { specimen: Specimen { ..@settled, fern }, picked_with: @mate.take() })
 }
 
 pub fn set_mate(take mate: Mate?) { @mate = mate }
@@ -148,10 +169,11 @@ pub fn remove_part() {
 
 pub fn step_back() {
   settle()
-  @history.undo(edit @settled)
+  picked_with = @version.picked_with
+  if @history.undo(edit @version) and picked_with is not none { @mate = picked_with }
 }
 
 pub fn step_forward() {
   settle()
-  @history.redo(edit @settled)
+  if @history.redo(edit @version) and @version.picked_with is not none { @mate = none }
 }

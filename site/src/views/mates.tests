@@ -1,6 +1,10 @@
 import test_tabs { BrowserTab, css, open_blank_tab, role, wait }
+import ../picture/specimen { Specimen }
+import ../rules/judged { fern_of }
+import ../rules/starters { Starter }
 import ../driving {
   choose_mate, cross_with, formulas, mate_name, offered, open_page, save_favorites, sifted,
+  specimen_in,
 }
 
 with test_tabs
@@ -97,6 +101,69 @@ test "frames that both ferns have make no more hybrids" {
   expect sifted(tab).starts_with("Measured 14:")
 }
 
+fn pick(tab: BrowserTab, percent: Int) {
+  if not offered(tab).has(percent) { tab.click("Breed again") }
+  tab.click(css(".offer", showing: "{percent}%"))
+  wait(200ms)
+}
+
+fn press(tab: BrowserTab, labels: [Str]) {
+  for label in labels { tab.click(label) }
+  wait(200ms)
+}
+
+test "a pick ends the crossing, Undo brings back the fern and the mate, and Redo ends it again" {
+  set_time_limit(120s)
+  tab = open_page()
+  frond = Specimen { fern: Starter.frond.fern(), mineral: :iron }
+  var hybrid = copy frond
+  hybrid.fern.parts[0] = fern_of("iron_8636.2153.-2153.8636.0.2000_0.0.0.0.0.0").parts[0]
+
+  tab.click("Iron")
+  cross_with(tab, "Crozier")
+  pick(tab, 79)
+  expect specimen_in(tab) == hybrid and offers_mutations(tab)
+  press(tab, ["Undo"])
+  expect specimen_in(tab) == frond and mate_name(tab) == "Crozier"
+  expect two_showings(tab) == crozier_hybrids
+  press(tab, ["Redo"])
+  expect specimen_in(tab) == hybrid and offers_mutations(tab)
+}
+
+test "the mate's spare frame can join a fern whose frames are all locked" {
+  set_time_limit(120s)
+  tab = open_page()
+  cross_with(tab, "Dendrite")
+  expect sifted(tab) == "Measured 30: 3 too dusty, 17 in range, 10 too solid."
+  press(tab, ["Lock frame 1", "Lock frame 2", "Lock frame 3", "Lock frame 4"])
+  expect sifted(tab) == "Measured 1: 0 too dusty, 0 in range, 1 too solid."
+  expect tab.is_visible("No hybrid is in your range. Widen it, or try another mate.")
+  expect tab.is_visible("Offer 20% to 80%") and tab.count(css(".offer")) == 0
+
+  locked = specimen_in(tab).fern.parts
+  tab.type("Most coverage", "100")
+  wait(200ms)
+  expect offered(tab) == [92]
+  pick(tab, 92)
+  spare = fern_of("iron_2182.-3657.2340.3410.0.2400_0.0.0.0.0.0").parts[0]
+  expect specimen_in(tab).fern.parts == locked + [spare]
+}
+
+test "my spare frame can be left out, and the others close up, until it's locked too" {
+  set_time_limit(120s)
+  tab = open_page()
+  press(tab, [
+    "Dendrite", "Lock frame 1", "Lock frame 3", "Lock frame 4", "Lock frame 5", "Frame 5",
+  ])
+  locked = specimen_in(tab).fern.parts.filter(part => part.is_locked)
+  cross_with(tab, "Crozier")
+  expect offered(tab) == [26]
+  pick(tab, 26)
+  expect specimen_in(tab).fern.parts == locked and locked.size == 4
+  press(tab, ["Undo", "Lock frame 2"])
+  expect tab.is_visible(none_possible)
+}
+
 type Change = fern | lock | range | mate
 
 test "after a change, the mate stays, and the old hybrids are dimmed and can't be picked" {
@@ -133,6 +200,11 @@ test "a mate can be chosen and given up from the keyboard, which keeps its place
   expect mate_name(tab) == "Crozier" and tab.is_focused("Cross with…")
   for key in ["tab", "enter"] { tab.press(key) }
   expect mate_name(tab) is none and tab.is_focused("Cross with…")
+
+  cross_with(tab, "Crozier")
+  tab.press_in("Hybrid 2", "enter")
+  wait(200ms)
+  expect offers_mutations(tab) and tab.is_focused("Mutation 2")
 }
 
 test "a mate can be chosen by touch on a phone, and everything fits" {
