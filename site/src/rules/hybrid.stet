@@ -18,6 +18,13 @@ pub fn hybrids_of(fern: Fern, mate: Fern) -> List<Fern> {
   hybrids
 }
 
+// The numbers, counting from 1, of a hybrid's frames that only the mate has.
+pub fn numbers_from_mate(hybrid: Fern, parent: Fern) -> List<Int> {
+  List
+    .filled_by(hybrid.parts.size, index => index + 1)
+    .filter(number => not parent.frames().has(hybrid.parts[number - 1].frame))
+}
+
 // What may go in each place of a recipe, beginning with what the fern itself has there.
 fn choices(fern: Fern, mate: Fern) -> List<List<Part?>> {
   pairs = pairs_of(fern, mate)

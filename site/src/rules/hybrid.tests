@@ -34,6 +34,13 @@ test "two ferns of eight frames that all differ have 254 hybrids, as do two fram
   expect hybrids_of(scattered_copies(each(2, 8), 0.5, 2), mate).size == 254
 }
 
+test "the frames that only the mate has are numbered as they are in the hybrid" {
+  (parent, mate) = (locking(:dendrite, [3]), Starter.crozier.fern())
+  parts = [mate.parts[0], parent.parts[2], mate.parts[1], parent.parts[0]]
+  expect numbers_from_mate(Fern { parts }, parent) == [1, 3]
+  expect numbers_from_mate(parent.unlocked(), parent).is_empty()
+}
+
 // The rest of this file is a slow model, written from the rules in README.md.
 
 fn model_partners(fern: Fern, mate: Fern) -> List<Int?> {

@@ -42,6 +42,11 @@ view Help(on.close) {
       "that's solid, with no bare stone right beside it. Darker parts count for more."
     </p>
     <p>
+      <strong>"Cross it. "</strong>
+      "Choose a starter or a favorite as a mate. Each of your frames pairs with the most alike of "
+      "the mate's, and a hybrid takes one from each pair. It always takes those that you've locked."
+    </p>
+    <p>
       <strong>"Split it. "</strong>
       "A real slab opens like a book, with the stain on both faces. Save yours as a picture."
     </p>

@@ -69,5 +69,6 @@ pub view PresentMate(mate: Mate) {
     <Chip specimen={mate.specimen}/>
     <p>"With " <strong>{mate.name}</strong></p>
     <button class="small" on.click={stop()}>"Stop crossing"</button>
+    <p class="hint">"A tile's numbers are the frames that only the mate has."</p>
   </div>
 }

@@ -98,13 +98,20 @@ test "frames that both ferns have make no more hybrids" {
   for label in ["Crozier", "Add", "Add", "Add", "Add", "Favorite"] { tab.click(label) }
   for label in ["Frond", "Add", "Add", "Add", "Add"] { tab.click(label) }
   cross_with_last_favorite(tab)
-  expect sifted(tab).starts_with("Measured 14:")
+  expect sifted(tab) == "Measured 14: 0 too dusty, 0 in range, 14 too solid."
+  tab.type("Most coverage", "100")
+  wait(200ms)
+  expect Set.of(tab.texts(css(".marks b"))) == Set.of<Text>(["1", "2", "3", "4"])
 }
 
-fn pick(tab: BrowserTab, percent: Int) {
+// Picks the hybrid of this percent, and returns the numbers that its tile had.
+fn pick(tab: BrowserTab, percent: Int) -> List<Text> {
   if not offered(tab).has(percent) { tab.click("Breed again") }
-  tab.click(css(".offer", showing: "{percent}%"))
+  index = offered(tab).find(percent) else panic("no hybrid has that percent")
+  marks = tab.texts(css(".offer:nth-child({index + 1}) .marks b"))
+  tab.click("Hybrid {index + 1}")
   wait(200ms)
+  marks
 }
 
 fn press(tab: BrowserTab, labels: [Str]) {
@@ -121,7 +128,7 @@ test "a pick ends the crossing, Undo brings back the fern and the mate, and Redo
 
   tab.click("Iron")
   cross_with(tab, "Crozier")
-  pick(tab, 79)
+  expect pick(tab, 79) == ["1"]
   expect specimen_in(tab) == hybrid and offers_mutations(tab)
   press(tab, ["Undo"])
   expect specimen_in(tab) == frond and mate_name(tab) == "Crozier"
@@ -144,7 +151,9 @@ test "the mate's spare frame can join a fern whose frames are all locked" {
   tab.type("Most coverage", "100")
   wait(200ms)
   expect offered(tab) == [92]
-  pick(tab, 92)
+  expect tab.attribute("Hybrid 1", "aria-description")
+    == "It's 92% solid. Only the mate has frame 5."
+  expect pick(tab, 92) == ["5"]
   spare = fern_of("iron_2182.-3657.2340.3410.0.2400_0.0.0.0.0.0").parts[0]
   expect specimen_in(tab).fern.parts == locked + [spare]
 }
@@ -158,7 +167,7 @@ test "my spare frame can be left out, and the others close up, until it's locked
   locked = specimen_in(tab).fern.parts.filter(part => part.is_locked)
   cross_with(tab, "Crozier")
   expect offered(tab) == [26]
-  pick(tab, 26)
+  expect pick(tab, 26).is_empty()
   expect specimen_in(tab).fern.parts == locked and locked.size == 4
   press(tab, ["Undo", "Lock frame 2"])
   expect tab.is_visible(none_possible)

@@ -1,6 +1,8 @@
 .brood { position: relative }
 
 .offer[aria-disabled="true"] { opacity: 0.3 }
+.marks { position: absolute; inset: 3px 3px auto; display: flex; flex-wrap: wrap; gap: 2px }
+.marks b { width: 1.4em; border-radius: 50%; background: var(--ink); color: white; font-size: 0.66rem; line-height: 1.4; text-align: center }
 .vacant { aspect-ratio: 1; border-radius: 7px; background: #ffffff08 }
 
 .barren {

@@ -1,6 +1,7 @@
 import icons { Icon }
 import ../picture/specimen { Specimen }
 import ../rules/brood { Brood, brood_size }
+import ../rules/hybrid { numbers_from_mate }
 import ../rules/mutation { Wildness }
 import ../state/nursery
 import ../state/studio
@@ -51,21 +52,34 @@ pub view Mutations() {
 view Offer(index: Int) {
   if nursery.latest is some(brood) and nursery.shown.get(index) is some(child) {
     noun = if brood.mate is none { "Mutation" } else { "Hybrid" }
+    from_mate = if brood.mate is none { [] } else { numbers_from_mate(child.fern, brood.parent) }
 
     // The second half of a double click would pick from a brood that nobody has seen yet.
     <button
       class="plain tile offer"
       aria-label="{noun} {index + 1}"
-      aria-description="It's {child.coverage}% solid."
+      aria-description={description(child.coverage, from_mate)}
       aria-disabled={not nursery.is_current}
       on.click={if event.click_count < 2 { nursery.adopt(index) }}
     >
       <Chip specimen={Specimen { fern: child.fern, mineral: studio.settled.mineral }}/>
-      if nursery.is_current { <span>"{child.coverage}%"</span> }
+      if nursery.is_current {
+        <span>"{child.coverage}%"</span>
+        <small class="marks">
+          for number in from_mate { <b class="ink-{number}">{number}</b> }
+        </small>
+      }
     </button>
   } else {
     <div class="vacant"></div>
   }
+}
+
+fn description(percent: Int, from_mate: [Int]) -> Text {
+  solid = "It's {percent}% solid."
+  if from_mate.is_empty() { return solid }
+  noun = if from_mate.size == 1 { "frame" } else { "frames" }
+  "{solid} Only the mate has {noun} {from_mate.map(number => "{number}").join(", ")}."
 }
 
 fn why_barren(brood: Brood) -> Str {

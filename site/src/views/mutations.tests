@@ -14,6 +14,7 @@ test "the mutations are in the chosen range, and one that's picked covers what i
   expect percents.size == 9 and percents.all(percent => 60 <= percent <= 65)
   expect tab.is_visible("Offer 60% to 65%")
   expect tab.attribute("Mutation 5", "aria-description") == "It's {percents[4]}% solid."
+  expect tab.count(css(".marks b")) == 0
   tab.click("Mutation 5")
   expect tab.texts(css("#own-coverage")) == ["Your fern is {percents[4]}% solid."]
 }
