@@ -108,14 +108,27 @@ class Tab:
         button = f"all('button').find(it => it.textContent.trim() == '{label}')"
         return self.run(f"{button}.click(); performance.now()")
 
+    def open_chooser(self):
+        """Returns the time on the page's clock."""
+        start = self.click("Cross with…")
+        self.wait_for("all('dialog[open]').length == 1")
+        return start
+
+    def choose_last_mate(self):
+        """Returns the time on the page's clock."""
+        return self.run("all('.candidate').at(-1).click(); performance.now()")
+
 
 def favorite(number):
     """Frond's first three frames, with the second at its own height for each number."""
-    frames = [
+    return specimen([
         (8289, 440, -434, 8388, 0, 1700),
         (1622, -3233, 2404, 2181, 0, 2000 + number),
         (-1400, 3551, 2425, 2050, 0, 900),
-    ]
+    ])
+
+
+def specimen(frames):
     parts = [{"frame": dict(zip("abcdef", frame)), "is_locked": False} for frame in frames]
     return {"fern": {"parts": parts}, "mineral": "iron"}
 

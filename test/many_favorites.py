@@ -4,9 +4,15 @@
 A busy machine is slower at everything, so this checks the pictures' order, and only prints times.
 """
 
-from chromium import favorite, open_tab
+from chromium import favorite, open_tab, specimen
 
 FAVORITES = [favorite(number) for number in range(400)]
+CROZIER = specimen([
+    (8636, 2153, -2153, 8636, 0, 2000),
+    (691, -2923, 1553, 1302, 0, 1600),
+    (-402, 1902, 1236, 618, 0, 800),
+    (100, 0, 0, 2200, 0, 0),
+])
 
 # The page draws this many favorites at a time, and finishes those that it has begun. As many more
 # may begin in a lull between other pictures.
@@ -25,10 +31,11 @@ def expect_first(tab, what, canvases, start=0, stragglers=0):
     tab.wait_for(f"{canvases}.every(hasPicture)")
     end, ahead = tab.run(f"""{{
       const wanted = {canvases};
+      const isFavorite = canvas => canvas.closest('.favorite, h3:last-of-type + .chips');
       const times = painted.filter(it => wanted.includes(it.canvas)).map(it => it.ms);
       const until = times.at(-1 - {stragglers});
       const between = painted.filter(it => {start} < it.ms && it.ms < until).map(it => it.canvas);
-      [times.at(-1), between.filter(it => it.closest('.favorite') && !wanted.includes(it)).length];
+      [times.at(-1), between.filter(it => isFavorite(it) && !wanted.includes(it)).length];
     }}""")
     print(f"{what}: {end - start:.0f} ms, after {ahead} other favorites")
     assert ahead <= MOST_AHEAD
@@ -46,7 +53,34 @@ def expect_others_first(tab, when, start=0):
         expect_first(tab, f"{when}, the sharp fern", "all('#stain')", draft + 120)
 
 
+def cross_with_the_last(tab, favorites):
+    tab.open_page(favorites)
+    tab.wait_for("all('.offer[aria-disabled=false]').length == 9")
+    tab.run("all('.favorite').at(-1).scrollIntoView()")
+    stone = tab.run("all('#stone')[0].getBoundingClientRect().toJSON()")
+    assert 0 <= stone["top"] and stone["bottom"] <= tab.run("innerHeight")
+
+    when = f"crossing with the last of {len(favorites)}"
+    start = tab.open_chooser()
+    tab.run("all('.candidate').at(-1).scrollIntoView()")
+    tab.wait_for("hasPicture(all('.candidate canvas').at(-1))")
+    print(f"{when}, its picture: {tab.run('performance.now()') - start:.0f} ms")
+
+    start = tab.choose_last_mate()
+    tab.wait_for("all('[aria-label^=Hybrid][aria-disabled=false]').length == 9")
+    expect_first(tab, f"{when}, the hybrids", "all('.offer canvas, #mate canvas')", start)
+
+    tab.click("Stop crossing")
+    tab.wait_for("all('[aria-label^=Mutation][aria-disabled=false]').length == 9")
+    assert tab.run("all('.segmented :enabled').length == 3 && all('[aria-label=Undo]')[0].disabled")
+
+
 with open_tab() as tab:
+    tab.resize(1440, 900)
+    cross_with_the_last(tab, [CROZIER])
+    cross_with_the_last(tab, FAVORITES[1:] + [CROZIER])
+
+    tab.resize(1280, 800)
     tab.open_page([])
     expect_others_first(tab, "opening with none")
 

@@ -54,3 +54,14 @@ with open_tab() as tab:
     tab.server.refuses_worker = True
     start = tab.click("Breed again")
     tab.wait_for(f"painted.filter(it => it.ms > {start} && it.canvas.closest('.offer')).length == 9")
+
+    # Hybrids are explained and tried again as mutations are, and the mate gets its picture.
+    tab.open_page([favorite(0)])
+    tab.open_chooser()
+    tab.choose_last_mate()
+    tab.wait_for("document.body.innerText.includes('No hybrids could be bred.')")
+    come_to_rest(tab)
+    tab.server.refuses_worker = False
+    tab.click("Breed again")
+    tab.wait_for("""all('[aria-label^=Hybrid][aria-disabled=false]').length > 0
+      && all('canvas').every(hasPicture)""")
