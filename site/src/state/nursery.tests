@@ -1,7 +1,7 @@
 import json
 import random
 import test_tabs { BrowserTab, css, wait }
-import ../driving { cross_with, open_page, sifted }
+import ../driving { choose_mate, cross_with, mate_name, open_page, sifted }
 import ../picture/specimen { Specimen }
 import ../rules/fern { Fern }
 import ../rules/starters { Starter }
@@ -73,6 +73,51 @@ test "after any changes, a pick is in the range that was asked for and keeps the
     // The page breeds 60 ms after a change, so some picks come before that and some after.
     wait(35ms * rng.below(4))
     _ = pick(tab, asked, edit rng)
+    wait(35ms * rng.below(4))
+  }
+}
+
+// Tries one of the hybrids in sight, checks what comes of it, and returns whether it was taken.
+fn pick_hybrid(tab: BrowserTab, mate: Starter, asked: Range, edit rng: random.Rng) -> Bool {
+  in_sight = tab.count(css(".offer"))
+  if in_sight == 0 { return false }
+  (index, labels, parent) = (rng.below(in_sight), tab.texts(css(".offer span")), fern_in(tab))
+  tab.press_in(css(".offer:nth-child({index + 1})"), "enter")
+  child = fern_in(tab)
+  expect (child == parent) == labels.is_empty()
+  if child == parent { return false }
+
+  expect asked.low <= coverage(child) <= asked.high and labels[index] == "{coverage(child)}%"
+  expect child.frames().all(frame => parent.frames().has(frame) or mate.fern().frames().has(frame))
+  expect child.parts.filter(part => part.is_locked) == parent.parts.filter(part => part.is_locked)
+  expect mate_name(tab) is none
+  tab.click("Undo")
+  expect fern_in(tab) == parent
+  true
+}
+
+test "after any changes, a hybrid is of the present parents, in range and keeps the locked frames" {
+  set_time_limit(5m)
+  tab = open_page()
+  var rng = random.new(each(0..2)), asked = Range { low: 20, high: 80 }, other = Starter.crozier
+  var changes = Change.all.list()
+  rng.shuffle(edit changes)
+  tab.click("Lock frame {1 + rng.below(4)}")
+  cross_with(tab, other.label)
+  expect pick_hybrid(tab, other, asked, edit rng)
+
+  for change in changes {
+    // The wildness can't be changed while crossing, so the mate is changed in its place.
+    if change == :wildness {
+      other = :dendrite
+      choose_mate(tab, other.label)
+    } else {
+      make(change, tab, edit asked, edit rng)
+    }
+
+    wait(35ms * rng.below(4))
+    _ = pick_hybrid(tab, other, asked, edit rng)
+    expect mate_name(tab) == other.label
     wait(35ms * rng.below(4))
   }
 }

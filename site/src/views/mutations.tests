@@ -1,5 +1,5 @@
 import test_tabs { BrowserTab, css, wait }
-import ../driving { formulas, offered, open_page }
+import ../driving { cross_with, formulas, offered, open_page }
 import ../rules/judged { ragged_blot, upright_bar }
 
 with test_tabs
@@ -144,6 +144,22 @@ test "a mutation's picture is of the fern that picking it gives" {
   wait(1s)
   expect chip_samples(tab, ".favorite") == promised
   expect chip_samples(tab, ".offer:nth-child(4)") != promised
+}
+
+test "a hybrid's picture is of the fern that picking it gives, in my mineral, and the mate's is its own" {
+  set_time_limit(120s)
+  tab = open_page()
+  cross_with(tab, "Moss")
+  tab.click("Azurite")
+  tab.click("Breed again")
+  wait(1s)
+  expect chip_samples(tab, "#mate") == chip_samples(tab, ".starters .tile:nth-child(5)")
+  promised = chip_samples(tab, ".offer:nth-child(1)")
+  expect promised.any(red => red < 100) and promised.any(red => red > 200)
+  tab.click("Hybrid 1")
+  tab.click("Favorite")
+  wait(1s)
+  expect chip_samples(tab, ".favorite") == promised
 }
 
 test "wild mutations fall outside the range more than gentle ones" {
