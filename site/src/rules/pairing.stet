@@ -34,14 +34,37 @@ pub fn pairs_of(fern: Fern, mate: Fern) -> List<Pair> {
     every mates in 0..mate.parts.size { is_settled(Pair { mine, mates }, result, fern, mate) }
   }
 
-  var open = List<Pair>(), pairs = List<Pair>()
-  for mine in 0..fern.parts.size {
-    for mates in 0..mate.parts.size { open.push(Pair { mine, mates }) }
-  }
-
+  var open = possible_pairs(fern, mate), pairs = List<Pair>()
   while open.min_by(pair => pair.rank(fern, mate)) is some(closest) {
+    invariant every pair in open {
+      every made in pairs { not pair.shares_a_frame(made) }
+    }
+
+    invariant every mine in 0..fern.parts.size {
+      every mates in 0..mate.parts.size {
+        open.has(Pair { mine, mates }) or is_settled(Pair { mine, mates }, pairs, fern, mate)
+      }
+    }
+
     pairs.push(closest)
     open = open.filter(pair => not pair.shares_a_frame(closest))
+  }
+
+  pairs
+}
+
+fn possible_pairs(fern: Fern, mate: Fern) -> List<Pair> {
+  claim every pair: Pair {
+    result.has(pair) == (pair.mine < fern.parts.size and pair.mates < mate.parts.size)
+  }
+
+  var pairs = List<Pair>()
+  for mine in 0..fern.parts.size {
+    invariant every pair: Pair {
+      pairs.has(pair) == (pair.mine < mine and pair.mates < mate.parts.size)
+    }
+
+    pairs += List.filled_by(mate.parts.size, mates => Pair { mine, mates })
   }
 
   pairs
