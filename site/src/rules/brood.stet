@@ -2,8 +2,10 @@
 import random
 import ./coverage { Percent, coverage }
 import ./fern { Fern }
-import ./hybrid { hybrids_of }
+import ./hybrid { descends, hybrids_of }
 import ./mutation { Wildness, inherits, mutate }
+
+part proofs/brood
 
 pub const brood_size = 9
 
@@ -37,10 +39,12 @@ pub data Brood {
 // nine at a time, beginning with the one at `start`.
 pub type MeasuredBrood { pub readonly brood: Brood, pub readonly start: Size = 0 }
   claim every child in @brood.offspring { child.coverage == coverage(child.fern) }
+  claim has_its_hybrids(@brood)
   claim @start % brood_size == 0 and (@start == 0 or @start < @brood.offspring.size)
 
 pub fn MeasuredBrood.new(take brood: Brood) -> MeasuredBrood {
   proved require every child in brood.offspring { child.coverage == coverage(child.fern) }
+  proved require has_its_hybrids(brood)
   claim result.brood == old brood and result.start == 0
 
   MeasuredBrood { brood }
@@ -101,11 +105,34 @@ pub fn cross(parent: Fern, mate: Fern, range: Range, seed: Int) -> Brood {
   claim result.parent == parent and result.mate == mate and result.range == range
   claim every child in result.offspring { child.coverage == coverage(child.fern) }
   claim result.tried == hybrids_of(parent, mate).map(coverage)
+  claim has_its_hybrids(result)
 
-  measured = hybrids_of(parent, mate).map(fern => Offspring { fern, coverage: coverage(fern) })
-  var offspring = measured.filter(child => range.has(child.coverage)), rng = random.new(seed)
+  hybrids = hybrids_of(parent, mate)
+  var offspring = List<Offspring>(), tried = List<Percent>()
+  for done, fern in hybrids {
+    invariant offspring.map(child => child.fern) == those_in_range(hybrids[..done], range)
+
+    measured = coverage(fern)
+    tried.push(measured)
+    if range.has(measured) { offspring.push(Offspring { fern, coverage: measured }) }
+  }
+
+  spec unshuffled = offspring
+  var rng = random.new(seed)
   rng.shuffle(edit offspring)
-  Brood { parent, mate, range, offspring, tried: measured.map(child => child.coverage) }
+  proof permutation_map(offspring, unshuffled, child => child.fern)
+  Brood { parent, mate, range, offspring, tried }
+}
+
+// A cross's offspring are all the hybrids that measure in its range, once each.
+pub spec fn has_its_hybrids(brood: Brood) -> Bool {
+  mate = brood.mate else return true
+  in_range = those_in_range(hybrids_of(brood.parent, mate), brood.range)
+  is_permutation(brood.offspring.map(child => child.fern), in_range)
+}
+
+pub spec fn those_in_range(ferns: [Fern], range: Range) -> [Fern] {
+  ferns.filter(fern => range.low <= coverage(fern) <= range.high)
 }
 
 // Breeding takes a moment, and the fern, its locks, the mate or the range may have changed
@@ -115,6 +142,7 @@ pub fn Brood.is_for(self, fern: Fern, mate: Fern?, range: Range) -> Bool {
 }
 
 pub fn MeasuredBrood.shown(self) -> List<Offspring> {
+  claim result == @brood.offspring[@start..min(@start + 9, @brood.offspring.size)]
   claim if @brood.offspring.size <= 9 { result == @brood.offspring }
 
   @brood.offspring[@start..].first_items(brood_size).list()
@@ -124,7 +152,29 @@ pub fn MeasuredBrood.has_others(self) -> Bool { @brood.offspring.size > brood_si
 
 // Goes on to the next nine or the rest, and starts over once all have been shown.
 pub fn MeasuredBrood.show_next(edit self) {
+  claim @brood == old @brood and @start == start_after(1, old @start, @brood.offspring.size)
+
   @start = if @start + brood_size < @brood.offspring.size { @start + brood_size } else { 0 }
+}
+
+pub spec fn start_after(presses: Int, start: Int, size: Int) -> Int {
+  if presses <= 0 { return start }
+  start_after(presses - 1, if start + 9 < size { start + 9 } else { 0 }, size)
+}
+
+// Whichever nine are in sight, one round of Breed again shows each of the offspring.
+pub proof fn every_one_gets_its_turn(measured: MeasuredBrood, index: Int) {
+  spec size = measured.brood.offspring.size
+
+  require 0 <= index < measured.brood.offspring.size
+
+  claim any presses in 0..size.ceil_div(9) {
+    0 <= index - start_after(presses, measured.start, size) < 9
+  }
+
+  spec (from, to, count) = (measured.start / 9, index / 9, size.ceil_div(9))
+  spec presses = if from <= to { to - from } else { count - from + to }
+  goes_round(presses, from, size)
 }
 
 // What may be chosen by someone who now has this fern, this mate and this range.
@@ -134,6 +184,13 @@ pub fn MeasuredBrood.offers(self, fern: Fern, mate: Fern?, range: Range) -> List
 
   // Nobody is offered a fern that measures outside their range, whatever its label says.
   claim every child in result { range.low <= coverage(child.fern) <= range.high }
+
+  // Nobody is offered the hybrid of a fern or a mate that they no longer have.
+  claim if mate is some(other) {
+    every child in result {
+      hybrids_of(fern, other).has(child.fern) and descends(child.fern.parts, fern, other)
+    }
+  }
 
   // Nobody loses a frame that they've locked, and in a mutation it keeps its place too.
   claim every child in result {

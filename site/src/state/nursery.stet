@@ -4,8 +4,9 @@ import worker
 import widgets/toasts
 import ../engine
 import ../jobs { Breeder }
-import ../rules/brood { MeasuredBrood, Range, usual_range }
+import ../rules/brood { MeasuredBrood, Range, start_after, usual_range }
 import ../rules/coverage { coverage }
+import ../rules/hybrid { descends, hybrids_of }
 import ../rules/mutation { Wildness, inherits }
 import ./studio
 
@@ -67,6 +68,13 @@ fn breed_in_worker() -> Breeder.breed {
 fn new_seed() -> Int { Random.below(1 << 30) }
 
 pub fn breed_again() {
+  // It goes on through a brood of more than nine, and doesn't breed another in its place.
+  claim if old @is_current and old @measured is some(was) and was.brood.offspring.size > 9 {
+    @seed == old @seed
+      and @measured?.brood == was.brood
+      and @measured?.start == start_after(1, was.start, was.brood.offspring.size)
+  }
+
   if @is_current and edit @measured is some(measured) and measured.has_others() {
     measured.show_next()
   } else {
@@ -79,9 +87,16 @@ pub fn set_range(range: Range) { @range = range }
 pub fn set_wildness(wildness: Wildness) { @wildness = wildness }
 
 pub fn adopt(index: Int) {
-  // These are about the range, the fern and the locks as they are at the moment of the pick.
+  // These are about the range, the fern, the locks and the mate as they are at the pick.
   claim before studio.set_offspring(fern) { @range.low <= coverage(fern) <= @range.high }
-  claim before studio.set_offspring(fern) { @is_crossing or inherits(fern, studio.specimen.fern) }
+  claim before studio.set_offspring(fern) {
+    if studio.mate?.specimen.fern is some(mate) {
+      hybrids_of(studio.specimen.fern, mate).has(fern)
+        and descends(fern.parts, studio.specimen.fern, mate)
+    } else {
+      inherits(fern, studio.specimen.fern)
+    }
+  }
 
   // A pick gives the fern that's in that place, and is refused just if the brood is out of date.
   claim before studio.set_offspring(fern) { @is_current and @shown.get(index)?.fern == fern }

@@ -133,7 +133,7 @@ pub fn set_fern(fern: Fern) {
 // Picking a mutation or a hybrid ends any crossing.
 pub fn set_offspring(fern: Fern) {
   claim @settled.fern == fern and @draft is none
-  claim @settled.mineral == old @settled.mineral and @mate is none
+  claim @version.specimen.mineral == old @version.specimen.mineral and @mate is none
 
   settle()
   step_to(Version { specimen: Specimen { ..@settled, fern }, picked_with: @mate.take() })
