@@ -138,10 +138,8 @@ fn recipes(choices: [List<Part?>]) -> List<Recipe> {
     if follows(recipe, choices) { all.has(recipe) }
   } by {
     spec start = recipe[..recipe.size - 1]
-    prove follows(start, choices[..choices.size - 1])
     prove starts.has(start)
     prove last.has(recipe[recipe.size - 1])
-    prove recipe == start + [recipe[recipe.size - 1]]
   }
 
   all

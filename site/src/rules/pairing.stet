@@ -60,10 +60,6 @@ fn possible_pairs(fern: Fern, mate: Fern) -> List<Pair> {
 
   var pairs = List<Pair>()
   for mine in 0..fern.parts.size {
-    invariant every pair: Pair {
-      pairs.has(pair) == (pair.mine < mine and pair.mates < mate.parts.size)
-    }
-
     pairs += List.filled_by(mate.parts.size, mates => Pair { mine, mates })
   }
 

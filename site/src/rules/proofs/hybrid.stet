@@ -6,10 +6,6 @@ proof fn a_recipe_descends(recipe: [Part?], fern: Fern, mate: Fern, pairs: [Pair
   require every pair in pairs { pair.mates < mate.parts.size }
   claim descends(parts_in(recipe), fern, mate)
 
-  prove every i in fern.parts.size..recipe.size {
-    recipe[i] is none or recipe[i] == Part { frame: mate.parts[i - fern.parts.size].frame }
-  }
-
   keeps_the_locks(recipe, fern.parts)
 }
 
