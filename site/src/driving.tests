@@ -86,3 +86,10 @@ pub fn cross_with(tab: BrowserTab, name: Str) {
 pub fn mate_name(tab: BrowserTab) -> Text? { tab.texts(css("#mate strong")).first() }
 
 pub fn sifted(tab: BrowserTab) -> Text { tab.texts(css("#sifted")).join("") }
+
+// The red of some pixels along the middle of a chip, which is 240 pixels wide.
+pub fn chip_samples(tab: BrowserTab, tile: Str) -> List<Int> {
+  chip = css("{tile} canvas")
+  pixel = tab.bounding_box(chip).width / 240.0
+  List.filled_by(8, i => tab.color_at(chip, (50.5 + 20.0 * F64(i)) * pixel, 120.5 * pixel).r)
+}

@@ -1,5 +1,5 @@
 // The mutations on offer, or the hybrids if there's a mate. They're bred afresh whenever anything
-// that they depend on changes.
+// that they depend on changes. The last brood can be looked at in their place.
 import worker
 import widgets/toasts
 import ../engine
@@ -16,17 +16,28 @@ var measured: MeasuredBrood? = none
 var seed = new_seed()
 pub var is_breeding = true
 pub var brood_count = 0
+var last_brood: MeasuredBrood? = none
+var wants_last_brood = false
 
 live mate = studio.mate?.specimen.fern
 
 pub live is_crossing = studio.mate is not none
 pub live plural = if @is_crossing { "hybrids" } else { "mutations" }
-pub live latest = @measured?.brood
-pub live shown = @measured?.shown() else []
 pub live has_failed = not @is_breeding and @measured is none
 
 pub live is_current =
-  not @is_breeding and (@latest?.is_for(studio.specimen.fern, @mate, @range) else false)
+  not @is_breeding and (@measured?.brood.is_for(studio.specimen.fern, @mate, @range) else false)
+
+pub live can_look_back = @last_brood is not none and not @is_crossing
+pub live is_looking_back = @wants_last_brood and @can_look_back
+
+live showing = if @is_looking_back { @last_brood } else { @measured }
+
+pub live shown_brood = @showing?.brood
+pub live shown = @showing?.shown() else []
+
+// What's in sight is only there until the next brood is ready.
+pub live is_stale = not @is_looking_back and not @is_current
 
 pub live offers = @measured?.offers(studio.specimen.fern, @mate, @range) else []
 
@@ -34,6 +45,10 @@ task keep_breeding {
   restart on studio.settled.fern, @mate, @range, @wildness, @seed
 
   @is_breeding = true
+
+  // A look back ends, but its ferns stay in sight. Those behind them may never have been seen.
+  if @wants_last_brood { @measured = @last_brood }
+  @wants_last_brood = false
 
   // This lets a slider come to rest.
   await sleep(60ms)
@@ -67,6 +82,13 @@ fn breed_in_worker() -> Breeder.breed {
 
 fn new_seed() -> Int { Random.below(1 << 30) }
 
+fn keep_as_last_brood() {
+  if @is_crossing or @shown.is_empty() or @shown_brood?.mate is not none { return }
+  @last_brood = @showing
+}
+
+pub fn toggle_look_back() { @wants_last_brood = @can_look_back and not @is_looking_back }
+
 pub fn breed_again() {
   // It goes on through a brood of more than nine, and doesn't breed another in its place.
   claim if old @is_current and old @measured is some(was) and was.brood.offspring.size > 9 {
@@ -75,6 +97,7 @@ pub fn breed_again() {
       and @measured?.start == start_after(1, was.start, was.brood.offspring.size)
   }
 
+  keep_as_last_brood()
   if @is_current and edit @measured is some(measured) and measured.has_others() {
     measured.show_next()
   } else {
@@ -102,8 +125,9 @@ pub fn adopt(index: Int) {
   claim before studio.set_offspring(fern) { @is_current and @shown.get(index)?.fern == fern }
   claim if old (@is_current and @shown.get(index) is not none) { studio.set_offspring called }
 
-  if not @is_current { return }
+  if @is_looking_back or not @is_current { return }
   child = @offers.get(index) else return
+  keep_as_last_brood()
   studio.set_offspring(child.fern)
 
   // With the same seed, each generation would repeat the last one's changes.

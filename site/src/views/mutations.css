@@ -19,4 +19,8 @@
 
 .controls { display: flex; flex-wrap: wrap; align-items: center; justify-content: space-between; gap: 8px; margin-top: 14px }
 
+/* These two wrap as one, so that they stay side by side. */
+.broods { display: flex; flex: auto; gap: 8px }
+.broods button { flex: auto }
+
 .lead { margin: -4px 0 8px }

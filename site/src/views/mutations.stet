@@ -13,7 +13,13 @@ pub view Mutations() {
   <section aria-labelledby="mutations-title">
     <header>
       <h2 id="mutations-title">
-        if nursery.is_crossing { "Hybrids" } else { "Mutations" }
+        if nursery.is_crossing {
+          "Hybrids"
+        } else if nursery.is_looking_back {
+          "Last brood"
+        } else {
+          "Mutations"
+        }
       </h2>
       <CrossButton/>
     </header>
@@ -24,7 +30,9 @@ pub view Mutations() {
     }
     <div class="chips brood">
       for index in 0..brood_size { <Offer index={index}/> }
-      if nursery.is_current and nursery.latest is some(brood) and brood.offspring.is_empty() {
+      if not nursery.is_stale
+          and nursery.shown_brood is some(brood)
+          and brood.offspring.is_empty() {
         <p class="barren" role="status">{why_barren(brood)}</p>
       }
     </div>
@@ -41,16 +49,25 @@ pub view Mutations() {
           </button>
         }
       </div>
-      <button on.click={nursery.breed_again()}><Icon name={icons.dices}/>"Breed again"</button>
+      <div class="broods">
+        <button on.click={nursery.breed_again()}><Icon name={icons.dices}/>"Breed again"</button>
+        <button
+          aria-pressed={nursery.is_looking_back}
+          disabled={not nursery.can_look_back}
+          on.click={nursery.toggle_look_back()}
+        >
+          <Icon name={icons.history}/>"Last brood"
+        </button>
+      </div>
     </div>
   </section>
   <Sieve/>
 }
 
-// The last brood stays in sight until the next is ready, but it's dimmed and can't be chosen. The
+// A stale brood stays in sight until the next is ready, but it's dimmed and can't be chosen. The
 // button isn't `disabled`, since that would take the keyboard's focus away at each generation.
 view Offer(index: Int) {
-  if nursery.latest is some(brood) and nursery.shown.get(index) is some(child) {
+  if nursery.shown_brood is some(brood) and nursery.shown.get(index) is some(child) {
     noun = if brood.mate is none { "Mutation" } else { "Hybrid" }
     from_mate = if brood.mate is none { [] } else { numbers_from_mate(child.fern, brood.parent) }
 
@@ -59,11 +76,11 @@ view Offer(index: Int) {
       class="plain tile offer"
       aria-label="{noun} {index + 1}"
       aria-description={description(child.coverage, from_mate)}
-      aria-disabled={not nursery.is_current}
+      aria-disabled={nursery.is_stale}
       on.click={if event.click_count < 2 { nursery.adopt(index) }}
     >
       <Chip specimen={Specimen { fern: child.fern, mineral: studio.settled.mineral }}/>
-      if nursery.is_current {
+      if not nursery.is_stale {
         <span>"{child.coverage}%"</span>
         <small class="marks">
           for number in from_mate { <b class="ink-{number}">{number}</b> }

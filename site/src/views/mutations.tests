@@ -1,5 +1,5 @@
-import test_tabs { BrowserTab, css, wait }
-import ../driving { cross_with, formulas, offered, open_page }
+import test_tabs { css, wait }
+import ../driving { chip_samples, cross_with, formulas, offered, open_page }
 import ../rules/judged { ragged_blot, upright_bar }
 
 with test_tabs
@@ -125,13 +125,6 @@ test "a blot's mutations aren't offered until the range is widened for blobs" {
   wait(1s)
   expect offered(tab).size == 9
   expect tab.texts(css("#sifted")) == ["Measured 48: 0 too dusty, 48 in range, 0 too solid."]
-}
-
-// The red of some pixels along the middle of a chip, which is 240 pixels wide.
-fn chip_samples(tab: BrowserTab, tile: Str) -> List<Int> {
-  chip = css("{tile} canvas")
-  pixel = tab.bounding_box(chip).width / 240.0
-  List.filled_by(8, i => tab.color_at(chip, (50.5 + 20.0 * F64(i)) * pixel, 120.5 * pixel).r)
 }
 
 test "a mutation's picture is of the fern that picking it gives" {

@@ -1,4 +1,4 @@
-// The range of coverage to accept, under a chart of where the latest offspring fell.
+// The range of coverage to accept, under a chart of where the brood in sight fell.
 import widgets/range_slider
 import ../engine
 import ../rules/brood { Brood, Range }
@@ -36,7 +36,7 @@ pub view Sieve() {
       <span>"Blob"</span>
     </p>
     <p class="hint" id="sifted">
-      if nursery.is_current and nursery.latest is some(brood) {
+      if not nursery.is_stale and nursery.shown_brood is some(brood) {
         {summary(brood)}
       } else if nursery.has_failed {
         "None could be measured."
@@ -48,9 +48,13 @@ pub view Sieve() {
 }
 
 view Chart(own_coverage: Int) {
-  live tried = nursery.latest?.tried else []
+  live tried = nursery.shown_brood?.tried else []
   live counts = List.filled_by(101, percent => @tried.count(it => it == percent))
   live tallest = @counts.max() else 0
+
+  // The last brood's chart agrees with its sentence, even if the range has changed since.
+  live range =
+    if nursery.is_looking_back and nursery.shown_brood is some(brood) { brood.range } else { nursery.range }
 
   <svg
     viewBox="0 0 100 {chart_height}"
@@ -60,8 +64,8 @@ view Chart(own_coverage: Int) {
   >
     <rect
       class="band"
-      x={nursery.range.low}
-      width={nursery.range.high - nursery.range.low}
+      x={@range.low}
+      width={@range.high - @range.low}
       height={chart_height}
     />
     for percent, count in @counts key percent {
@@ -69,7 +73,7 @@ view Chart(own_coverage: Int) {
       height = 0.9 * chart_height * F64(count) / F64(@tallest)
       <rect
         class="bar"
-        class.accepted={nursery.range.has(percent)}
+        class.accepted={@range.has(percent)}
         x={F64(percent) - 0.5}
         y={chart_height - height}
         width="0.8"

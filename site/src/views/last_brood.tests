@@ -1,0 +1,194 @@
+import test_tabs { BrowserTab, css, wait }
+import ../driving { chip_samples, choose_mate, cross_with, offered, open_page, sifted, specimen_in }
+import ../rules/starters { Starter }
+
+with test_tabs
+
+// What the page says of the brood in sight. The bars are those in range, and then the others.
+data Sight { percents: List<Int>, sentence: Text, band: Text?, bars: (Int, Int) }
+
+fn sight(tab: BrowserTab) -> Sight {
+  Sight {
+    percents: offered(tab),
+    sentence: sifted(tab),
+    band: tab.attribute(css(".band"), "width"),
+    bars: (tab.count(css(".bar.accepted")), tab.count(css(".bar:not(.accepted)"))),
+  }
+}
+
+fn pictures(tab: BrowserTab) -> List<List<Int>> {
+  List.filled_by(9, i => chip_samples(tab, ".offer:nth-child({i + 1})"))
+}
+
+fn is_looking_back(tab: BrowserTab) -> Bool {
+  is_pressed = tab.attribute("Last brood", "aria-pressed") == "true"
+  expect tab.texts(css("#mutations-title")) == [if is_pressed { "Last brood" } else { "Mutations" }]
+  is_pressed
+}
+
+// Waits for any breeding after each press.
+fn press(tab: BrowserTab, labels: [Str]) {
+  for label in labels {
+    tab.click(label)
+    wait(300ms)
+  }
+}
+
+test "after a pick, the last brood is as it was, and the stone and Undo are left alone" {
+  set_time_limit(120s)
+  tab = open_page()
+  (first, first_pictures) = (sight(tab), pictures(tab))
+  expect tab.is_disabled("Last brood") and first.percents.size == 9
+  press(tab, ["Mutation 2"])
+  picked = specimen_in(tab)
+  expect sight(tab) != first and pictures(tab) != first_pictures
+  press(tab, ["Last brood"])
+  expect is_looking_back(tab) and sight(tab) == first and pictures(tab) == first_pictures
+  expect specimen_in(tab) == picked
+  press(tab, ["Undo"])
+  expect specimen_in(tab).fern == Starter.frond.fern() and tab.is_disabled("Undo")
+}
+
+test "after Breed again, the two broods can be compared, and there's nothing to undo" {
+  set_time_limit(120s)
+  tab = open_page()
+  first = sight(tab)
+  press(tab, ["Breed again"])
+  (second, second_pictures) = (sight(tab), pictures(tab))
+  expect second != first
+  for (expected, is_last) in [(first, true), (second, false)] {
+    press(tab, ["Last brood"])
+    expect sight(tab) == expected and is_looking_back(tab) == is_last
+    expect specimen_in(tab).fern == Starter.frond.fern() and tab.is_disabled("Undo")
+  }
+
+  expect pictures(tab) == second_pictures
+}
+
+test "a second pick replaces the last brood, and Breed again keeps the one that's in sight" {
+  set_time_limit(120s)
+  tab = open_page()
+  first = sight(tab)
+  press(tab, ["Mutation 2"])
+  second = sight(tab)
+  press(tab, ["Mutation 7"])
+  (third, picked) = (sight(tab), specimen_in(tab))
+  press(tab, ["Last brood"])
+  expect sight(tab) == second and second != first
+  press(tab, ["Breed again"])
+  expect not is_looking_back(tab) and specimen_in(tab) == picked
+  expect offered(tab).size == 9 and not [first, second, third].has(sight(tab))
+  press(tab, ["Last brood"])
+  expect sight(tab) == second
+}
+
+test "hybrids are never kept, and a reload forgets the last brood" {
+  set_time_limit(120s)
+  tab = open_page()
+  first = sight(tab)
+  press(tab, ["Breed again"])
+  cross_with(tab, "Crozier")
+  expect tab.is_disabled("Last brood")
+  press(tab, ["Breed again", "Stop crossing", "Last brood"])
+  expect sight(tab) == first and tab.count(css("[aria-label^=Hybrid]")) == 0
+
+  cross_with(tab, "Crozier")
+  expect tab.attribute("Last brood", "aria-pressed") == "false"
+  press(tab, ["Hybrid 1"])
+  expect not is_looking_back(tab)
+  press(tab, ["Last brood"])
+  expect sight(tab) == first
+  tab.reload()
+  wait(1s)
+  expect tab.is_disabled("Last brood") and not is_looking_back(tab)
+}
+
+test "a hasty Breed again keeps nothing as a crossing begins or ends" {
+  set_time_limit(120s)
+  tab = open_page()
+  choose_mate(tab, "Crozier")
+  press(tab, ["Breed again"])
+  tab.click("Stop crossing")
+  expect tab.is_visible("Hybrid 1")
+  press(tab, ["Breed again"])
+  expect tab.is_disabled("Last brood")
+}
+
+test "with none in sight the last brood stays, and its chart is by the range that it had" {
+  set_time_limit(120s)
+  tab = open_page()
+  first = sight(tab)
+  tab.press("b")
+  tab.type("Most coverage", "100")
+  tab.type("Least coverage", "100")
+  wait(1s)
+  expect tab.count(css(".barren")) == 1
+  press(tab, ["Breed again", "Last brood"])
+  expect sight(tab) == first and tab.count(css(".barren")) == 0
+  expect tab.is_visible("Offer 100% to 100%")
+  press(tab, ["Last brood"])
+  expect tab.count(css(".barren")) == 1 and tab.count(css(".offer")) == 0
+}
+
+test "dimmed mutations are still in sight, so Breed again keeps them" {
+  set_time_limit(120s)
+  tab = open_page()
+  first = sight(tab)
+  tab.click("Wild")
+  press(tab, ["Breed again", "Last brood"])
+  expect sight(tab) == first
+}
+
+test "a brood that's bred behind the last one doesn't end the look, and isn't kept unseen" {
+  set_time_limit(120s)
+  tab = open_page()
+  first = sight(tab)
+  tab.click("Breed again")
+  press(tab, ["Last brood"])
+  expect is_looking_back(tab) and sight(tab) == first
+  tab.double_click("Breed again")
+  wait(300ms)
+  press(tab, ["Last brood"])
+  expect sight(tab) == first
+}
+
+test "whatever breeds afresh ends the look back, and nothing else does" {
+  set_time_limit(120s)
+  tab = open_page()
+  first = sight(tab)
+  press(tab, ["Breed again", "Last brood"])
+  press(tab, ["Iron", "Undo", "Bold", "Frond", "Frame 3", "Favorite"])
+  expect is_looking_back(tab) and sight(tab) == first
+
+  for label in ["Wild", "Flip", "Undo", "Redo", "Lock frame 1", "Add", "Moss", "Most coverage"] {
+    if label == "Most coverage" { tab.type(label, "90") } else { tab.click(label) }
+    expect not is_looking_back(tab) and offered(tab).is_empty()
+    wait(300ms)
+    expect sight(tab) != first
+    press(tab, ["Last brood"])
+    expect is_looking_back(tab) and sight(tab) == first
+  }
+}
+
+test "the two broods can be compared from a keyboard, on a phone" {
+  set_time_limit(120s)
+  tab = open_page()
+  tab.resize(390, 800)
+  first = sight(tab)
+  for _ in 0..60 {
+    if not tab.is_focused("Breed again") { tab.press("tab") }
+  }
+
+  tab.press("enter")
+  wait(300ms)
+  second = sight(tab)
+  tab.press("tab")
+  place = tab.bounding_box("Last brood")
+  expect place.y == tab.bounding_box("Breed again").y and second != first
+  for (key, expected, is_last) in [("enter", first, true), ("space", second, false)] {
+    tab.press(key)
+    expect sight(tab) == expected and is_looking_back(tab) == is_last
+    expect tab.is_focused("Last brood") and tab.bounding_box("Last brood") == place
+    expect not tab.overflows_horizontally(css("html")) and tab.is_disabled("Undo")
+  }
+}
