@@ -3,7 +3,7 @@ import random
 import ./coverage { Percent, coverage }
 import ./fern { Fern }
 import ./hybrid { descends, hybrids_of }
-import ./mutation { Wildness, inherits, mutate }
+import ./mutation { Wildness, inherits, keeps_locks, mutate }
 
 part proofs/brood
 
@@ -203,4 +203,11 @@ pub fn MeasuredBrood.offers(self, fern: Fern, mate: Fern?, range: Range) -> List
   }
 
   if @brood.is_for(fern, mate, range) { @shown() } else { [] }
+}
+
+// An earlier brood was bred for another fern, so each of its own has to pass the range and the
+// locks as they are now.
+pub fn MeasuredBrood.offer_again(self, index: Int, fern: Fern, range: Range) -> Offspring? {
+  child = try @shown().get(index)
+  if range.has(child.coverage) and keeps_locks(child.fern, fern) { child } else { none }
 }

@@ -132,3 +132,18 @@ test "however many hybrids there are, they're shown nine at a time, and then ove
     expect seen == all.offspring[..count]
   }
 }
+
+test "an earlier brood's fern is offered again only if it has each locked frame, in its place" {
+  var parent = Starter.frond.fern()
+  parent.parts[2].is_locked = true
+  brood = MeasuredBrood(breed(parent, usual_range, :bold, 1))
+  expect brood.offer_again(4, parent, usual_range) == brood.shown()[4]
+  expect brood.offer_again(each(-1, 9), parent, usual_range) is none
+
+  var moved = copy parent, shifted = copy parent, longer = Starter.dendrite.fern()
+  moved.parts[2].frame.f += 1
+  _ = shifted.parts.remove(0)
+  expect brood.offer_again(4, longer, usual_range) == brood.shown()[4]
+  longer.parts[4].is_locked = true
+  for fern in [moved, shifted, longer] { expect brood.offer_again(4, fern, usual_range) is none }
+}

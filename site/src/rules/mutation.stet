@@ -23,6 +23,13 @@ pub fn inherits(child: Fern, parent: Fern) -> Bool {
   }
 }
 
+// Each of this fern's locked frames is in the other too, in its place and still locked.
+pub fn keeps_locks(other: Fern, fern: Fern) -> Bool {
+  every i in 0..fern.parts.size {
+    not fern.parts[i].is_locked or other.parts.get(i) == fern.parts[i]
+  }
+}
+
 pub fn mutate(parent: Fern, wildness: Wildness, edit rng: Rng) -> Fern {
   claim inherits(result, parent)
 

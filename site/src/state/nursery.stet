@@ -4,7 +4,7 @@ import worker
 import widgets/toasts
 import ../engine
 import ../jobs { Breeder }
-import ../rules/brood { MeasuredBrood, Range, start_after, usual_range }
+import ../rules/brood { MeasuredBrood, Offspring, Range, start_after, usual_range }
 import ../rules/coverage { coverage }
 import ../rules/hybrid { descends, hybrids_of }
 import ../rules/mutation { Wildness, inherits }
@@ -39,7 +39,7 @@ pub live shown = @showing?.shown() else []
 // What's in sight is only there until the next brood is ready.
 pub live is_stale = not @is_looking_back and not @is_current
 
-pub live offers = @measured?.offers(studio.specimen.fern, @mate, @range) else []
+live offers = @measured?.offers(studio.specimen.fern, @mate, @range) else []
 
 task keep_breeding {
   restart on studio.settled.fern, @mate, @range, @wildness, @seed
@@ -109,6 +109,12 @@ pub fn set_range(range: Range) { @range = range }
 
 pub fn set_wildness(wildness: Wildness) { @wildness = wildness }
 
+// What picking this tile would give, if it can be picked.
+pub fn offer_at(index: Int) -> Offspring? {
+  if @is_looking_back { return (try @last_brood).offer_again(index, studio.specimen.fern, @range) }
+  if @is_current { @offers.get(index) } else { none }
+}
+
 pub fn adopt(index: Int) {
   // These are about the range, the fern, the locks and the mate as they are at the pick.
   claim before studio.set_offspring(fern) { @range.low <= coverage(fern) <= @range.high }
@@ -125,8 +131,7 @@ pub fn adopt(index: Int) {
   claim before studio.set_offspring(fern) { @is_current and @shown.get(index)?.fern == fern }
   claim if old (@is_current and @shown.get(index) is not none) { studio.set_offspring called }
 
-  if @is_looking_back or not @is_current { return }
-  child = @offers.get(index) else return
+  child = offer_at(index) else return
   keep_as_last_brood()
   studio.set_offspring(child.fern)
 

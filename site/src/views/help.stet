@@ -42,6 +42,11 @@ view Help(on.close) {
       "that's solid, with no bare stone right beside it. Darker parts count for more."
     </p>
     <p>
+      <strong>"Look back. "</strong>
+      "Last brood shows the mutations that were there when you last picked one or pressed Breed "
+      "again. Pick another from it, or press it again to compare."
+    </p>
+    <p>
       <strong>"Cross it. "</strong>
       "Choose a starter or a favorite as a mate. Each of your frames pairs with the most alike of "
       "the mate's, and a hybrid takes one from each pair. It always takes those that you've locked."

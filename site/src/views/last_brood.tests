@@ -1,5 +1,6 @@
 import test_tabs { BrowserTab, css, wait }
 import ../driving { chip_samples, choose_mate, cross_with, offered, open_page, sifted, specimen_in }
+import ../picture/specimen { Specimen }
 import ../rules/starters { Starter }
 
 with test_tabs
@@ -191,4 +192,139 @@ test "the two broods can be compared from a keyboard, on a phone" {
     expect tab.is_focused("Last brood") and tab.bounding_box("Last brood") == place
     expect not tab.overflows_horizontally(css("html")) and tab.is_disabled("Undo")
   }
+}
+
+// The specimen that this tile gives when it's picked in the usual way, which is then undone.
+fn tried_out(tab: BrowserTab, tile: Str) -> Specimen {
+  press(tab, [tile])
+  picked = specimen_in(tab)
+  press(tab, ["Undo"])
+  picked
+}
+
+fn can_be_picked(tab: BrowserTab) -> List<Bool> {
+  List.filled_by(9, i => tab.attribute("Mutation {i + 1}", "aria-disabled") == "false")
+}
+
+fn lead(tab: BrowserTab) -> Text { tab.texts(css(".lead")).join("") }
+
+test "a pick from the last brood is its tile's fern in my mineral, and I can go back for a third" {
+  set_time_limit(120s)
+  tab = open_page()
+  (first, in_manganese) = (sight(tab), pictures(tab))
+  press(tab, ["Mutation 2", "Iron"])
+  (second, second_sight) = (specimen_in(tab), sight(tab))
+  press(tab, ["Last brood"])
+  in_iron = pictures(tab)
+  expect sight(tab) == first
+    and in_iron != in_manganese
+    and lead(tab) == "Pick one to breed from it."
+
+  press(tab, ["Mutation 5", "Favorite"])
+  expect specimen_in(tab).mineral == :iron and chip_samples(tab, ".favorite") == in_iron[4]
+  expect tab.texts(css("#own-coverage")) == ["Your fern is {first.percents[4]}% solid."]
+  expect not is_looking_back(tab) and can_be_picked(tab).all(it => it)
+  expect not [first, second_sight].has(sight(tab))
+
+  press(tab, ["Last brood"])
+  expect sight(tab) == first and pictures(tab) == in_iron
+  press(tab, ["Undo"])
+  expect specimen_in(tab) == second and second.mineral == :iron and not is_looking_back(tab)
+}
+
+test "the last brood outlasts the wildness and a starter, and gives a fern with its own frames" {
+  set_time_limit(120s)
+  tab = open_page()
+  (first, fifth_picture) = (sight(tab), pictures(tab)[4])
+  press(tab, ["Mutation 2"])
+  second = specimen_in(tab)
+  press(tab, ["Last brood", "Wild"])
+  expect not is_looking_back(tab) and specimen_in(tab) == second
+  expect sight(tab) != first and can_be_picked(tab).all(it => it)
+  press(tab, ["Dendrite", "Last brood"])
+  expect sight(tab) == first and specimen_in(tab).fern.parts.size == 5
+  press(tab, ["Mutation 5", "Favorite"])
+  expect chip_samples(tab, ".favorite") == fifth_picture and specimen_in(tab).fern.parts.size == 4
+}
+
+test "the last brood can be picked from a keyboard while the next is still being bred" {
+  set_time_limit(120s)
+  tab = open_page()
+  fifth = tried_out(tab, "Mutation 5")
+  tab.click("Moss")
+  tab.press_in("Last brood", "enter")
+  tab.press_in("Mutation 5", "enter")
+  wait(300ms)
+  expect specimen_in(tab) == fifth and not is_looking_back(tab) and tab.is_focused("Mutation 5")
+}
+
+test "picking the fern that's on the stone already is no step of Undo, and ends the look back" {
+  set_time_limit(120s)
+  tab = open_page()
+  press(tab, ["Mutation 2", "Last brood", "Mutation 2"])
+  expect not is_looking_back(tab) and can_be_picked(tab).all(it => it)
+  press(tab, ["Undo"])
+  expect specimen_in(tab).fern == Starter.frond.fern() and tab.is_disabled("Undo")
+}
+
+test "only those of the last brood that are in my present range can be picked" {
+  set_time_limit(120s)
+  tab = open_page()
+  first = sight(tab)
+  (low, high) = (first.percents.sorted()[2], first.percents.sorted()[4])
+  press(tab, ["Breed again"])
+  tab.type("Least coverage", "{low}")
+  tab.type("Most coverage", "{high}")
+  press(tab, ["Last brood"])
+  expect sight(tab) == first
+  expect can_be_picked(tab) == first.percents.map(percent => low <= percent <= high)
+  expect lead(tab) == "To pick a dimmed one, widen your range."
+
+  for i, percent in first.percents {
+    if not (low <= percent <= high) { tab.press_in("Mutation {i + 1}", "enter") }
+  }
+
+  expect tab.is_disabled("Undo") and is_looking_back(tab)
+  index = first.percents.find(high) else panic("it was there before")
+  press(tab, ["Mutation {index + 1}"])
+  expect tab.texts(css("#own-coverage")) == ["Your fern is {high}% solid."]
+  expect lead(tab) == "Pick one to breed from it."
+}
+
+test "the last brood can't take away a frame that I've locked since, until I unlock it" {
+  set_time_limit(120s)
+  tab = open_page()
+  first = sight(tab)
+  press(tab, ["Mutation 2", "Lock frame 3", "Last brood"])
+  locked = specimen_in(tab)
+  expect sight(tab) == first and can_be_picked(tab).all(it => not it)
+  expect lead(tab) == "To pick a dimmed one, unlock your frames."
+  tab.press_in("Mutation 5", "enter")
+  expect specimen_in(tab) == locked and is_looking_back(tab)
+  press(tab, ["Lock frame 3", "Last brood", "Mutation 5"])
+  expect tab.texts(css("#own-coverage")) == ["Your fern is {first.percents[4]}% solid."]
+}
+
+test "a brood that was bred with a lock can be picked from, and brings the lock with it" {
+  set_time_limit(120s)
+  tab = open_page()
+  press(tab, ["Lock frame 3"])
+  fifth = tried_out(tab, "Mutation 5")
+  press(tab, ["Last brood", "Mutation 2"])
+  if each(true, false) { press(tab, ["Lock frame 3"]) }
+  press(tab, ["Last brood", "Mutation 5"])
+  expect specimen_in(tab) == fifth and fifth.fern.parts[2].is_locked
+}
+
+test "the reason that ferns are dimmed doesn't move their tiles, even on a small phone" {
+  set_time_limit(120s)
+  tab = open_page()
+  tab.resize(340, 700)
+  tab.click("Breed again")
+  tab.type("Most coverage", "21")
+  press(tab, ["Lock frame 1"])
+  height = tab.bounding_box(css(".lead")).height
+  tab.click("Last brood")
+  expect lead(tab) == "Widen your range and unlock frames to pick one."
+  expect tab.bounding_box(css(".lead")).height == height
 }

@@ -2,7 +2,7 @@ import icons { Icon }
 import ../picture/specimen { Specimen }
 import ../rules/brood { Brood, brood_size }
 import ../rules/hybrid { numbers_from_mate }
-import ../rules/mutation { Wildness }
+import ../rules/mutation { Wildness, keeps_locks }
 import ../state/nursery
 import ../state/studio
 import ./chip { Chip }
@@ -26,7 +26,7 @@ pub view Mutations() {
     if studio.mate is some(mate) {
       <PresentMate mate={mate}/>
     } else {
-      <p class="hint lead">"Pick one to breed from it."</p>
+      <p class="hint lead" aria-live="polite">{lead()}</p>
     }
     <div class="chips brood">
       for index in 0..brood_size { <Offer index={index}/> }
@@ -64,6 +64,21 @@ pub view Mutations() {
   <Sieve/>
 }
 
+fn lead() -> Str {
+  ferns = if nursery.is_looking_back { nursery.shown } else { [] }
+  fit_range = ferns.all(child => nursery.range.has(child.coverage))
+  fit_locks = ferns.all(child => keeps_locks(child.fern, studio.specimen.fern))
+  advice(fit_range, fit_locks)
+}
+
+// Each fits on one line, so that the tiles stay put as the broods are compared.
+table advice(fit_range: Bool, fit_locks: Bool) -> Str {
+  true  | true  => "Pick one to breed from it."
+  false | true  => "To pick a dimmed one, widen your range."
+  true  | false => "To pick a dimmed one, unlock your frames."
+  false | false => "Widen your range and unlock frames to pick one."
+}
+
 // A stale brood stays in sight until the next is ready, but it's dimmed and can't be chosen. The
 // button isn't `disabled`, since that would take the keyboard's focus away at each generation.
 view Offer(index: Int) {
@@ -76,7 +91,7 @@ view Offer(index: Int) {
       class="plain tile offer"
       aria-label="{noun} {index + 1}"
       aria-description={description(child.coverage, from_mate)}
-      aria-disabled={nursery.is_stale}
+      aria-disabled={nursery.offer_at(index) is none}
       on.click={if event.click_count < 2 { nursery.adopt(index) }}
     >
       <Chip specimen={Specimen { fern: child.fern, mineral: studio.settled.mineral }}/>
