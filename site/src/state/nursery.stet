@@ -111,7 +111,10 @@ pub fn set_wildness(wildness: Wildness) { @wildness = wildness }
 
 // What picking this tile would give, if it can be picked.
 pub fn offer_at(index: Int) -> Offspring? {
-  if @is_looking_back { return (try @last_brood).offer_again(index, studio.specimen.fern, @range) }
+  if @is_looking_back {
+    return (try @last_brood).offer_again(index, studio.specimen.fern, @range)
+  }
+
   if @is_current { @offers.get(index) } else { none }
 }
 

@@ -1,7 +1,7 @@
 import json
 import random
 import test_tabs { BrowserTab, css, wait }
-import ../driving { choose_mate, cross_with, mate_name, open_page, sifted }
+import ../driving { choose_mate, cross_with, mate_name, offered, open_page, sifted }
 import ../picture/specimen { Specimen }
 import ../rules/fern { Fern }
 import ../rules/starters { Starter }
@@ -122,6 +122,43 @@ test "after any changes, a hybrid is of the present parents, in range and keeps 
   }
 }
 
+// Tries one of the last brood's ferns, which have these percents, and checks what comes of it.
+fn pick_again(tab: BrowserTab, kept: [Int], asked: Range, edit rng: random.Rng) {
+  (index, parent) = (rng.below(kept.size), fern_in(tab))
+  is_dimmed = tab.attribute("Mutation {index + 1}", "aria-disabled") == "true"
+  tab.press_in("Mutation {index + 1}", "enter")
+  child = fern_in(tab)
+  expect is_dimmed == (tab.attribute("Last brood", "aria-pressed") == "true")
+  expect if is_dimmed { child == parent } else { coverage(child) == kept[index] }
+
+  is_in_range = asked.low <= kept[index] <= asked.high
+  expect if is_in_range { not is_dimmed or parent != parent.unlocked() } else { is_dimmed }
+  for i, part in parent.parts { expect not part.is_locked or child.parts.get(i) == part }
+}
+
+test "after any changes, the last brood is what was in sight, and a pick keeps the range and locks" {
+  set_time_limit(5m)
+  tab = open_page()
+  var rng = random.new(each(0..3)), asked = Range { low: 20, high: 80 }, changes = Change.all.list()
+  rng.shuffle(edit changes)
+  var kept = offered(tab)
+  tab.click("Breed again")
+
+  for change in changes {
+    wait(100ms)
+    seen = offered(tab)
+    make(change, tab, edit asked, edit rng)
+    if change == :breed and not seen.is_empty() { kept = seen }
+
+    // Some looks back begin before the next brood has come, and some after.
+    wait(35ms * rng.below(4))
+    if tab.attribute("Last brood", "aria-pressed") == "false" { tab.click("Last brood") }
+    wait(35ms * rng.below(4))
+    expect offered(tab) == kept
+    if rng.chance(0.7) { pick_again(tab, kept, asked, edit rng) }
+  }
+}
+
 type NoWorker {}
 
 NoWorker is Breeder {
@@ -136,7 +173,7 @@ test "with no worker, the page says so, and Breed again tries again" with Breede
   expect tab.count(css(".offer")) == 0 and Breeder.breed.calls.size == 1
   tab.click("Breed again")
   wait(1s)
-  expect Breeder.breed.calls.size == 2
+  expect Breeder.breed.calls.size == 2 and tab.is_disabled("Last brood")
 }
 
 test "with no worker, a cross is explained in the same way" with Breeder = NoWorker {} {

@@ -47,7 +47,7 @@ test "a mutation that was bred before a lock or a new range can't be picked" {
   expect formulas(tab) == before
 }
 
-test "the last brood is dimmed and can't be picked while another is bred for the same fern" {
+test "the brood in sight is dimmed and can't be picked while another is bred for the same fern" {
   set_time_limit(120s)
   tab = open_page()
   tab.click(each("Breed again", "Wild"))

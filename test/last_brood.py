@@ -1,0 +1,33 @@
+#!/usr/bin/env -S python3 -B
+"""With eight frames and 400 favorites, each brood comes back with the very same pictures, however
+fast the two are swapped."""
+
+import json
+
+from chromium import favorite, open_tab, specimen
+
+FERN = specimen([(3200, 300 * i, -300 * i, 3200, 2500 * (i % 3), 2500 * (i // 3)) for i in range(8)])
+TILES = "all('.offer').map(it => [it.textContent, it.querySelector('canvas').toDataURL()])"
+
+
+def tiles(tab):
+    tab.wait_for("""all('.offer[aria-disabled=false]').length == 9
+      && all('.offer canvas').every(hasPicture)""")
+    return tab.run(TILES)
+
+
+with open_tab() as tab:
+    tab.open_page([favorite(number) for number in range(400)])
+    tab.run(f"sessionStorage.tab_specimen = {json.dumps(json.dumps(FERN))}")
+    tab.visit("/")
+    first = tiles(tab)
+    tab.click("Breed again")
+    second = tiles(tab)
+    assert second != first
+
+    for presses, expected in [(1, first), (1, second), (21, first)]:
+        for _ in range(presses):
+            start = tab.click("Last brood")
+        assert tiles(tab) == expected
+        end = tab.run("painted.findLast(it => it.canvas.closest('.offer')).ms")
+        print(f"after {presses} in a row, the pictures took {end - start:.0f} ms")
