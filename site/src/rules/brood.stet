@@ -208,6 +208,14 @@ pub fn MeasuredBrood.offers(self, fern: Fern, mate: Fern?, range: Range) -> List
 // An earlier brood was bred for another fern, so each of its own has to pass the range and the
 // locks as they are now.
 pub fn MeasuredBrood.offer_again(self, index: Int, fern: Fern, range: Range) -> Offspring? {
+  claim result is none or result == @shown().get(index)
+  claim if @shown().get(index) is some(child) {
+    (result is not none)
+      == (range.low <= coverage(child.fern) <= range.high and every i, part in fern.parts {
+        if part.is_locked { i < child.fern.parts.size and child.fern.parts[i] == part }
+      })
+  }
+
   child = try @shown().get(index)
   if range.has(child.coverage) and keeps_locks(child.fern, fern) { child } else { none }
 }

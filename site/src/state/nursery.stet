@@ -7,7 +7,7 @@ import ../jobs { Breeder }
 import ../rules/brood { MeasuredBrood, Offspring, Range, start_after, usual_range }
 import ../rules/coverage { coverage }
 import ../rules/hybrid { descends, hybrids_of }
-import ../rules/mutation { Wildness, inherits }
+import ../rules/mutation { Wildness, inherits, keeps_locks }
 import ./studio
 
 pub var range = usual_range
@@ -39,7 +39,7 @@ pub live shown = @showing?.shown() else []
 // What's in sight is only there until the next brood is ready.
 pub live is_stale = not @is_looking_back and not @is_current
 
-live offers = @measured?.offers(studio.specimen.fern, @mate, @range) else []
+live offers = @showing?.offers(studio.specimen.fern, @mate, @range) else []
 
 task keep_breeding {
   restart on studio.settled.fern, @mate, @range, @wildness, @seed
@@ -82,12 +82,27 @@ fn breed_in_worker() -> Breeder.breed {
 
 fn new_seed() -> Int { Random.below(1 << 30) }
 
-fn keep_as_last_brood() {
-  if @is_crossing or @shown.is_empty() or @shown_brood?.mate is not none { return }
-  @last_brood = @showing
+// What the last brood becomes at a pick or at Breed again.
+fn brood_to_keep() -> MeasuredBrood? {
+  has_mutations = not @is_crossing and not @shown.is_empty() and @shown_brood?.mate is none
+  if has_mutations { @showing } else { @last_brood }
 }
 
-pub fn toggle_look_back() { @wants_last_brood = @can_look_back and not @is_looking_back }
+pub fn toggle_look_back() {
+  claim if old @can_look_back { @wants_last_brood != old @wants_last_brood }
+
+  // It changes neither brood, nor anything that would breed afresh.
+  claim @measured == old @measured and @last_brood == old @last_brood
+  claim @is_breeding == old @is_breeding
+  claim @seed == old @seed and @range == old @range and @wildness == old @wildness
+  claim studio.mate == old studio.mate
+
+  // Every change to the fern or its history goes through one of these.
+  claim never uses studio.settle
+  claim never uses studio.reshape
+
+  @wants_last_brood = @can_look_back and not @is_looking_back
+}
 
 pub fn breed_again() {
   // It goes on through a brood of more than nine, and doesn't breed another in its place.
@@ -97,7 +112,14 @@ pub fn breed_again() {
       and @measured?.start == start_after(1, was.start, was.brood.offspring.size)
   }
 
-  keep_as_last_brood()
+  // It keeps the mutations in sight, if there are any.
+  claim if old (@is_crossing or @shown.is_empty() or @shown_brood?.mate is not none) {
+    @last_brood == old @last_brood
+  } else {
+    @last_brood == old @showing
+  }
+
+  @last_brood = brood_to_keep()
   if @is_current and edit @measured is some(measured) and measured.has_others() {
     measured.show_next()
   } else {
@@ -111,8 +133,9 @@ pub fn set_wildness(wildness: Wildness) { @wildness = wildness }
 
 // What picking this tile would give, if it can be picked.
 pub fn offer_at(index: Int) -> Offspring? {
+  if @shown.get(index) is none { return none }
   if @is_looking_back {
-    return (try @last_brood).offer_again(index, studio.specimen.fern, @range)
+    return (try @showing).offer_again(index, studio.specimen.fern, @range)
   }
 
   if @is_current { @offers.get(index) } else { none }
@@ -125,18 +148,46 @@ pub fn adopt(index: Int) {
     if studio.mate?.specimen.fern is some(mate) {
       hybrids_of(studio.specimen.fern, mate).has(fern)
         and descends(fern.parts, studio.specimen.fern, mate)
+    } else if @is_looking_back {
+      keeps_locks(fern, studio.specimen.fern)
     } else {
       inherits(fern, studio.specimen.fern)
     }
   }
 
-  // A pick gives the fern that's in that place, and is refused just if the brood is out of date.
-  claim before studio.set_offspring(fern) { @is_current and @shown.get(index)?.fern == fern }
-  claim if old (@is_current and @shown.get(index) is not none) { studio.set_offspring called }
+  // Whichever brood it's from, nobody loses a frame that they've locked.
+  claim before studio.set_offspring(fern) {
+    every part in studio.specimen.fern.parts { not part.is_locked or fern.parts.has(part) }
+  }
+
+  // A pick gives the fern that's in that place. One of the present brood is refused just if that's
+  // out of date, and one of the last brood just for the range or a lock.
+  claim before studio.set_offspring(fern) {
+    (@is_looking_back or @is_current) and @shown.get(index)?.fern == fern
+  }
+
+  claim if old (not @is_looking_back and @is_current and @shown.get(index) is not none) {
+    studio.set_offspring called
+  }
+
+  claim if old (@is_looking_back
+      and @shown.get(index) is some(tile)
+      and @range.low <= coverage(tile.fern) <= @range.high
+      and keeps_locks(tile.fern, studio.specimen.fern)) {
+    studio.set_offspring called
+  }
+
+  // Just the pick of a mutation replaces the last brood, with the one that it was picked from.
+  claim if studio.set_offspring never called or old @is_crossing { @last_brood == old @last_brood }
+  claim if studio.set_offspring called and not old @is_crossing { @last_brood == old @showing }
+  claim @last_brood == old @last_brood or @last_brood?.brood.mate is none
 
   child = offer_at(index) else return
-  keep_as_last_brood()
+
+  // The pick changes what's in sight, so this comes first.
+  kept = brood_to_keep()
   studio.set_offspring(child.fern)
+  @last_brood = kept
 
   // With the same seed, each generation would repeat the last one's changes.
   @seed = new_seed()

@@ -53,8 +53,11 @@ view Chart(own_coverage: Int) {
   live tallest = @counts.max() else 0
 
   // The last brood's chart agrees with its sentence, even if the range has changed since.
-  live range =
-    if nursery.is_looking_back and nursery.shown_brood is some(brood) { brood.range } else { nursery.range }
+  live range = if nursery.is_looking_back and nursery.shown_brood is some(brood) {
+    brood.range
+  } else {
+    nursery.range
+  }
 
   <svg
     viewBox="0 0 100 {chart_height}"
@@ -62,12 +65,7 @@ view Chart(own_coverage: Int) {
     role="img"
     aria-label="How many {nursery.plural} had each coverage"
   >
-    <rect
-      class="band"
-      x={@range.low}
-      width={@range.high - @range.low}
-      height={chart_height}
-    />
+    <rect class="band" x={@range.low} width={@range.high - @range.low} height={chart_height}/>
     for percent, count in @counts key percent {
       if count == 0 { continue }
       height = 0.9 * chart_height * F64(count) / F64(@tallest)
