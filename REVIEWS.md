@@ -1,5 +1,46 @@
 # Reviews
 
+## 8 January 2027, a second look, at 3f92f61
+
+This looked where the first review, below, didn't. It found two more bugs, and all four are unfixed. The new ones were seen on the built site, in Chromium, and are numbered on from the first two.
+
+### Bugs, worst first
+
+**3. After going Back from a link, a reload replaces the fern on the stone with the link's.**
+
+- *Input:* Serve the site from an ordinary static server, since the one in test/ tells the browser to cache nothing. On a first visit, pick mutation 1. That's your own fern. Open this link in the same tab, and press the browser's Back. Your own fern is on the stone again. Reload.
+
+      ?fern=106_manganese_8636.2153.-2153.8636.0.2000_691.-2923.1553.1302.0.1600_-402.1902.1236.618.0.800_100.0.0.2200.0.0
+
+- *Right answer:* Your own fern, which was on the stone. README.md says "The fern that you're working on outlasts a reload."
+- *What it did:* The reload gave the link's fern, with Undo disabled and no warning, in every try. A new tab still opened with yours, but only until the next change, such as Iron.
+- *Worse:* Pick one of the link's mutations before you go Back. Yours is on the stone again and looks safe, but after the reload neither that tab nor a new one has it. The only way back that I found is Forward and then Undo, while the browser still holds that page.
+- *It isn't bug 1:* Neither Undo nor Redo is pressed.
+
+**4. On a phone, a scroll that begins on the coverage slider changes the range, and replaces the mutations.**
+
+- *Input:* On a touch screen 390 pixels wide, make a first visit, and scroll until Coverage is in the middle. Put a finger on the slider's track, just right of its middle, and swipe straight down to scroll back to the mutations.
+- *Right answer:* The page scrolls, and the range and the nine stay. SPEC.md offers mutations within "the chosen range", and nobody chose another. The frames' sliders get this right: for them, README.md says that a touch "that turns into a scroll" leaves things as they were.
+- *What it did:* The page scrolled, and the range went from 20–80% to 20–54%, in all eight tries. From three to all nine of the mutations were replaced, and Undo and Last brood both stayed disabled. Setting the range back by hand brings them back, if you know to.
+- *Also:* The same scroll ends a look back, and then dims those of the last brood that are outside the new range. One near the right end gave 20–100%, and offered a blob of 91%. The track runs right across the page, between the mutations and the frames' controls.
+- The touches were Chromium's emulated ones, and not a real phone's.
+
+### For the owner to decide
+
+- **A click that slips by one pixel moves a frame, even a locked one.** Lock frame 3, and click its number on the stone to select it, letting the mouse slip one pixel. Its root goes from 0.0000 to 0.0020, which is too little to see, and the mutations are bred afresh. A tap that slips moves a frame too. README.md lets you move a locked frame by hand, and Undo takes it back. Should a drag have to go a few pixels before it counts?
+
+### Tried, with no bug found
+
+- By touch: each handle, a second finger on a button during a drag, scrolls that begin on three of the frames' sliders, and double taps on a mutation or a mate. A phone on its side and a tablet don't scroll sideways.
+- A worker that's missing from the start, that loads half the time, or that goes missing before a look back and a slab. The Wasm file blocked, and storage blocked.
+- Favorites across Back and Forward, and leaving the page while it breeds.
+- 240 generations, in four lines of 60, two of them with a lock. Each pick had its tile's percent, was in range and kept the lock, and every frame shrank.
+- Five sliders by the arrow keys, up to the limit and back. Drags let go off the stone, with W, L, B or F pressed on the way. Both of the range's thumbs at either end.
+- The replay, with a new mineral and Breed again during it. It ends with the very same picture, and a pick stops it.
+- Saving the slab straight after typing its label, on a processor slowed four times. Sixty quick changes or presses of B leave no backlog.
+
+Not tried: another browser, a real phone, or a screen reader.
+
 ## 8 January 2027, at 1e65711
 
 Two bugs were found, and neither is fixed. Both were seen on the built site, in Chromium.
