@@ -45,6 +45,12 @@ pub fn pull(tab: BrowserTab, piece: Str, x: F64, y: F64) {
 // The selected frame's six numbers, as the panel shows them.
 pub fn formulas(tab: BrowserTab) -> List<Text> { tab.texts(css(".formulas p")) }
 
+// The second frame's numbers and lock, and the mineral.
+pub fn work_in(tab: BrowserTab) -> List<Text> {
+  formulas(tab)
+    + [tab.attribute("Lock frame 2", "aria-pressed") else "", tab.name_of(stain)]
+}
+
 pub fn favorite_names(tab: BrowserTab) -> List<Text> {
   List.filled_by(tab.count(css(".favorite")), i => tab.name_of(css(".favorite:nth-child({i + 1})")))
 }

@@ -1,7 +1,7 @@
 import random
 import test_tabs { BrowserTab, css, wait }
 import ../driving {
-  choose_mate, cross_with, formulas, mate_name, open_page, overlay, pull, specimen_in,
+  choose_mate, cross_with, formulas, mate_name, open_page, overlay, pull, specimen_in, work_in,
 }
 import ../rules/dial { Dial }
 import ../rules/judged { open_spiral, twig }
@@ -22,12 +22,6 @@ type Step = open | link | reshape | lock | mineral | undo | reload | close
 
 // An open tab, and what its person last saw there.
 data Visit { tab: BrowserTab, work: List<Text> }
-
-// The second frame's numbers and lock, and the mineral.
-fn work_in(tab: BrowserTab) -> List<Text> {
-  formulas(tab)
-    + [tab.attribute("Lock frame 2", "aria-pressed") else "", tab.name_of(css("#stain"))]
-}
 
 // Each page takes seconds to load in Chromium, so this tries two sessions and not hundreds.
 test "whatever the tabs do, each keeps its own work, and a new one gets the last to be changed" {
