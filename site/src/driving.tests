@@ -73,8 +73,13 @@ pub fn offered(tab: BrowserTab) -> List<Int> {
 }
 
 // What's on the stone, as the tab has saved it.
-pub fn specimen_in(tab: BrowserTab) -> Specimen {
-  text = tab.stored(:session, "tab_specimen") else return Specimen { fern: Starter.frond.fern() }
+pub fn specimen_in(tab: BrowserTab) -> Specimen { specimen_of(tab.stored(:session, "tab_specimen")) }
+
+// What the next visit would begin with.
+pub fn next_visit_in(tab: BrowserTab) -> Specimen { specimen_of(tab.stored(:local, "specimen")) }
+
+fn specimen_of(saved: Str?) -> Specimen {
+  text = saved else return Specimen { fern: Starter.frond.fern() }
   json.try_decode<Specimen>(text) else panic("the saved specimen can't be read")
 }
 
