@@ -47,8 +47,7 @@ pub fn formulas(tab: BrowserTab) -> List<Text> { tab.texts(css(".formulas p")) }
 
 // The second frame's numbers and lock, and the mineral.
 pub fn work_in(tab: BrowserTab) -> List<Text> {
-  formulas(tab)
-    + [tab.attribute("Lock frame 2", "aria-pressed") else "", tab.name_of(stain)]
+  formulas(tab) + [tab.attribute("Lock frame 2", "aria-pressed") else "", tab.name_of(stain)]
 }
 
 pub fn favorite_names(tab: BrowserTab) -> List<Text> {
@@ -73,7 +72,9 @@ pub fn offered(tab: BrowserTab) -> List<Int> {
 }
 
 // What's on the stone, as the tab has saved it.
-pub fn specimen_in(tab: BrowserTab) -> Specimen { specimen_of(tab.stored(:session, "tab_specimen")) }
+pub fn specimen_in(tab: BrowserTab) -> Specimen {
+  specimen_of(tab.stored(:session, "tab_specimen"))
+}
 
 // What the next visit would begin with.
 pub fn next_visit_in(tab: BrowserTab) -> Specimen { specimen_of(tab.stored(:local, "specimen")) }

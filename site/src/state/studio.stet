@@ -8,20 +8,20 @@ import ../rules/frame { Frame }
 import ../rules/grip { Grip }
 import ../rules/pose { flipped, sprout }
 import ../rules/shape { Vector }
-import ../rules/starters { Starter }
+import ./next_visit
 
 pub data Drag { pointer: Int, grip: Grip, from: Vector }
 pub data Mate { name: Text, specimen: Specimen }
 
 // What a step of the history leads to. Only the pick of a hybrid has a mate, which Undo brings
-// back.
-data Version { specimen: Specimen, picked_with: Mate? = none }
+// back. A link's specimen is only being looked at, and any change to it is another version.
+data Version { specimen: Specimen, picked_with: Mate? = none, is_link: Bool = false }
 
-// Each tab has its own specimen, and the next visit begins with whichever was changed last.
-live for_next_visit = storage.slot("specimen", Specimen { fern: Starter.frond.fern() })
-live for_this_tab = storage.slot("tab_specimen", @for_next_visit.value, area: :session)
+// Each tab has its own specimen, which outlasts a reload.
+live for_this_tab = storage.slot("tab_specimen", next_visit.specimen, area: :session)
+live tab_has_link = storage.slot("tab_has_link", false, area: :session, shows_notice: false)
 
-var version = Version { specimen: @for_this_tab.value }
+var version = Version { specimen: @for_this_tab.value, is_link: @tab_has_link.value }
 
 // This leaves out a gesture that's still going on.
 pub live settled = @version.specimen
@@ -36,8 +36,9 @@ pub var last_shaped: Fern? = none
 var draft: Frame? = none
 var last_selected = 1
 
-// What the tab opened with, or got from a link, until it's changed.
-var untouched: Specimen? = @settled
+// Just looking at a specimen mustn't replace work that was done elsewhere. So this is false for the
+// one that the tab opened with, and when Undo has left a link's for it.
+var is_own_change = false
 var history = History<Version>.new()
 
 pub live selected = min(@last_selected, @settled.fern.parts.size - 1)
@@ -49,14 +50,17 @@ pub live can_undo = @history.can_undo()
 pub live can_redo = @history.can_redo()
 
 task keep_saved {
-  restart on @settled
+  restart on @version
 
   @for_this_tab.set(@settled)
+  @tab_has_link.set(@version.is_link)
 
-  // Just looking at a specimen mustn't replace work that was done elsewhere.
-  if @settled == @untouched { return }
-  @untouched = none
-  @for_next_visit.set(@settled)
+  // Being back at a link's specimen means that every change to it has been undone.
+  if @version.is_link {
+    next_visit.take_back()
+  } else if @is_own_change {
+    next_visit.keep(@settled)
+  }
 }
 
 fn with_draft() -> Specimen {
@@ -106,7 +110,9 @@ pub fn drag_to(spot: Vector) {
 }
 
 fn step_to(take next: Version) {
-  if next.specimen != @settled { @history.record(replace(edit @version, next)) }
+  if next.specimen == @settled { return }
+  @history.record(replace(edit @version, next))
+  @is_own_change = true
 }
 
 fn change(make_change: fn(edit Specimen)) {
@@ -121,7 +127,7 @@ pub fn set_specimen(specimen: Specimen) { change(it => it = copy specimen) }
 // The specimen isn't kept for the next visit unless it's then changed.
 pub fn look_at(specimen: Specimen) {
   set_specimen(specimen)
-  @untouched = specimen
+  @version.is_link = true
 }
 
 pub fn set_fern(fern: Fern) {
@@ -169,11 +175,15 @@ pub fn remove_part() {
 
 pub fn step_back() {
   settle()
-  picked_with = @version.picked_with
-  if @history.undo(edit @version) and picked_with is not none { @mate = picked_with }
+  undone = @version
+  if not @history.undo(edit @version) { return }
+  if undone.picked_with is not none { @mate = undone.picked_with }
+  @is_own_change = not undone.is_link
 }
 
 pub fn step_forward() {
   settle()
-  if @history.redo(edit @version) and @version.picked_with is not none { @mate = none }
+  if not @history.redo(edit @version) { return }
+  if @version.picked_with is not none { @mate = none }
+  @is_own_change = true
 }
