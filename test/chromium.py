@@ -30,6 +30,7 @@ CanvasRenderingContext2D.prototype.putImageData = function (...args) {
   put.apply(this, args);
 };
 window.all = selector => [...document.querySelectorAll(selector)];
+window.button = label => all("button").find(it => (it.ariaLabel ?? it.textContent.trim()) == label);
 window.hasPicture = canvas => painted.some(it => it.canvas == canvas);
 window.isSharp = it => it.canvas.id == "stain" && it.width > 1000;
 """
@@ -42,7 +43,8 @@ class Files(http.server.SimpleHTTPRequestHandler):
         super().do_GET()
 
     def end_headers(self):
-        self.send_header("Cache-Control", "no-store")
+        if not self.server.lets_browser_keep:
+            self.send_header("Cache-Control", "no-store")
         super().end_headers()
 
     def log_message(self, *_):
@@ -91,8 +93,8 @@ class Tab:
         size = {"width": width, "height": height, "deviceScaleFactor": 1, "mobile": False}
         self.call("Emulation.setDeviceMetricsOverride", **size)
 
-    def visit(self, path):
-        self.call("Page.navigate", url=f"http://127.0.0.1:{self.server.server_port}{path}")
+    def visit(self, path, query=""):
+        self.call("Page.navigate", url=f"http://127.0.0.1:{self.server.server_port}{path}{query}")
         self.wait_for(f"location.pathname == '{path}' && document.readyState == 'complete'")
 
     def open_page(self, favorites):
@@ -105,8 +107,7 @@ class Tab:
 
     def click(self, label):
         """Returns the time on the page's clock."""
-        button = f"all('button').find(it => it.textContent.trim() == '{label}')"
-        return self.run(f"{button}.click(); performance.now()")
+        return self.run(f"button('{label}').click(); performance.now()")
 
     def open_chooser(self):
         """Returns the time on the page's clock."""
@@ -134,7 +135,8 @@ def specimen(frames):
 
 
 @contextlib.contextmanager
-def open_tab():
+def open_tab(lets_browser_keep=False):
+    """An ordinary static server lets the browser keep its files, and whole pages for Back."""
     names = [os.environ.get("CHROME"), os.environ.get("CHROME_PATH"), "chromium", "google-chrome"]
     program = next(filter(None, (name and shutil.which(name) for name in names)), None)
     if not program:
@@ -144,7 +146,7 @@ def open_tab():
 
     files = functools.partial(Files, directory=os.environ["SITE"])
     server = http.server.ThreadingHTTPServer(("127.0.0.1", 0), files)
-    server.refuses_worker = False
+    server.refuses_worker, server.lets_browser_keep = False, lets_browser_keep
     (its_input, commands), (replies, its_output) = os.pipe(), os.pipe()
 
     # Chromium takes commands on descriptor 3, and replies on 4.
