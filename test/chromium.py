@@ -54,7 +54,7 @@ class Files(http.server.SimpleHTTPRequestHandler):
 class Tab:
     def __init__(self, server, commands, replies):
         self.server, self.commands, self.replies = server, commands, replies
-        self.unread, self.last_id, self.session = b"", 0, {}
+        self.unread, self.last_id, self.session, self.arrivals = b"", 0, {}, 0
         target = self.call("Target.createTarget", url="about:blank")
         self.session = self.call("Target.attachToTarget", flatten=True, **target)
         self.call("Page.enable")
@@ -66,17 +66,28 @@ class Tab:
         message = {"id": self.last_id, "method": method, "params": params, **self.session}
         self.commands.write(json.dumps(message).encode() + b"\0")
         self.commands.flush()
-        while True:
-            while b"\0" not in self.unread:
-                assert select.select([self.replies], [], [], PATIENCE)[0], f"no reply to {method}"
-                more = os.read(self.replies, 1 << 16)
-                assert more, "Chromium has ended"
-                self.unread += more
-            text, self.unread = self.unread.split(b"\0", 1)
-            reply = json.loads(text)
-            if reply.get("id") == self.last_id:
-                assert "error" not in reply, reply
-                return reply["result"]
+        while (reply := self.receive(method)).get("id") != self.last_id:
+            pass
+        assert "error" not in reply, reply
+        return reply["result"]
+
+    def receive(self, after):
+        while b"\0" not in self.unread:
+            assert select.select([self.replies], [], [], PATIENCE)[0], f"no reply to {after}"
+            more = os.read(self.replies, 1 << 16)
+            assert more, "Chromium has ended"
+            self.unread += more
+        text, self.unread = self.unread.split(b"\0", 1)
+        message = json.loads(text)
+        self.arrivals += message.get("method") == "Page.frameNavigated"
+        return message
+
+    def navigate(self, method, **params):
+        """Waits for the next page, since a script that's sent to this one may be lost with it."""
+        before = self.arrivals
+        self.call(method, **params)
+        while self.arrivals == before:
+            self.receive(method)
 
     def run(self, script):
         reply = self.call("Runtime.evaluate", expression=script, returnByValue=True)
@@ -94,7 +105,8 @@ class Tab:
         self.call("Emulation.setDeviceMetricsOverride", **size)
 
     def visit(self, path, query=""):
-        self.call("Page.navigate", url=f"http://127.0.0.1:{self.server.server_port}{path}{query}")
+        url = f"http://127.0.0.1:{self.server.server_port}{path}{query}"
+        self.navigate("Page.navigate", url=url)
         self.wait_for(f"location.pathname == '{path}' && document.readyState == 'complete'")
 
     def open_page(self, favorites):
