@@ -52,8 +52,7 @@ pub live can_redo = @history.can_redo()
 task keep_saved {
   restart on @version
 
-  @for_this_tab.set(@settled)
-  @tab_has_link.set(@version.is_link)
+  save_for_this_tab()
 
   // Being back at a link's specimen means that every change to it has been undone.
   if @version.is_link {
@@ -61,6 +60,19 @@ task keep_saved {
   } else if @is_own_change {
     next_visit.keep(@settled)
   }
+}
+
+// Back and Forward can bring this page back as it was, after another has saved its own specimen.
+task save_on_return {
+  loop {
+    await Window.wait_for(["pageshow"])
+    save_for_this_tab()
+  }
+}
+
+fn save_for_this_tab() {
+  @for_this_tab.set(@settled)
+  @tab_has_link.set(@version.is_link)
 }
 
 fn with_draft() -> Specimen {
