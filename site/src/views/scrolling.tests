@@ -1,5 +1,7 @@
+import random
 import test_tabs { BrowserTab, css, open_blank_tab, wait }
-import ../driving { offered }
+import ../driving { cross_with, formulas, offered }
+import ../rules/dial { Dial }
 
 with test_tabs
 
@@ -74,4 +76,52 @@ test "a tap or a sideways drag on the coverage slider sets the range" {
   wait(300ms)
   expect range_in(tab) == ["Offer 41% to 53%", "41", "53"]
   expect offered(tab).size > 0 and offered(tab).all(percent => 41 <= percent <= 53)
+}
+
+// All that a touch could cost, as the page shows it.
+fn work_and_broods(tab: BrowserTab) -> List<Text> {
+  formulas(tab)
+    + Dial.all.map(dial => tab.value(dial.label))
+    + range_in(tab)
+    + tab.texts(css("#mutations-title, .offer[aria-disabled=false], #sifted"))
+    + ["{tab.is_enabled("Undo")}"]
+}
+
+// Across and down. A finger that sets off sideways may scroll all the same, once it has gone far
+// enough for the browser to decide.
+const swipes: List<List<(F64, F64)>> = [
+  [(0.0, 200.0)],
+  [(0.0, -200.0)],
+  [(60.0, 160.0)],
+  [(-90.0, 90.0)],
+  [(120.0, 0.0)],
+  [(8.0, 0.0), (40.0, 200.0)],
+  [(-60.0, 0.0), (-60.0, 120.0)],
+]
+
+test "a touch on any slider that scrolls or is interrupted changes no fern, range or brood" {
+  set_time_limit(5m)
+  (tab, has_mate) = (open_on_phone(), each(false, true))
+  if has_mate { cross_with(tab, "Crozier") }
+  press(tab, "Breed again")
+  if not has_mate { press(tab, "Last brood") }
+  before = work_and_broods(tab)
+  var rng = random.new(if has_mate { 1 } else { 0 })
+
+  for swipe in swipes {
+    for control in [slider, "{Dial.all[rng.below(Dial.all.size)].label}"] {
+      scroll_to_middle(tab, control)
+      box = tab.bounding_box(control)
+      (x, y) = (box.width * (0.05 + 0.9 * rng.float()), box.height / 2.0)
+      tab.finger_down(control, x, y)
+      for (across, down) in swipe { tab.finger_move(control, x + across, y + down) }
+
+      // It rests for long enough that a new brood could come.
+      wait(300ms)
+      has_scrolled = tab.bounding_box(control).y != box.y
+      if has_scrolled and rng.chance(0.8) { tab.finger_up() } else { tab.cancel_touch() }
+      wait(300ms)
+      expect (control, swipe, work_and_broods(tab)) == (control, swipe, before)
+    }
+  }
 }
