@@ -79,7 +79,8 @@ view Slider(dial: Dial) {
   <div class="dial">
     <span>{dial.label}</span>
     // A slider that's let go where it began sends no change, so the release ends the gesture too.
-    // A slanting finger can go on moving it after a scroll has canceled the pointer.
+    // A slanting finger can go on moving it after a scroll has canceled the pointer, so that
+    // replaces it too.
     <input
       type="range"
       id="dial-{dial.name}"
@@ -97,9 +98,9 @@ view Slider(dial: Dial) {
       }
       on.pointercancel={
         @is_held = false
+        @replacements += 1
         studio.cancel_gesture()
       }
-      on.touchcancel={studio.cancel_gesture()}
       on.keyup={if moves_a_slider(event.key) { studio.settle() }}
     />
     <span class="reading">"{@reading}{dial.suffix}"</span>

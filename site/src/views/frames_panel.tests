@@ -76,8 +76,11 @@ test "an interrupted touch on a slider changes nothing, and the mutations come b
   tab = open_page()
   before = formulas(tab)
   tab.finger_down("Turn", 50.0, 13.0)
-  tab.finger_move("Turn", 130.0, each(13.0, -67.0))
-  expect formulas(tab) != before
+
+  // A slanting finger scrolls, which takes the touch back at once.
+  is_level = each(true, false)
+  tab.finger_move("Turn", 130.0, if is_level { 13.0 } else { -67.0 })
+  expect (formulas(tab) != before) == is_level
   tab.cancel_touch()
   wait(1s)
   expect tab.count(css(".offer[aria-disabled=false]")) == 9

@@ -87,16 +87,16 @@ fn work_and_broods(tab: BrowserTab) -> List<Text> {
     + ["{tab.is_enabled("Undo")}"]
 }
 
-// Across and down. A finger that sets off sideways may scroll all the same, once it has gone far
-// enough for the browser to decide.
+// How far a finger goes toward the farther edge of the screen, and down. One that sets off sideways
+// may scroll all the same, once it has gone far enough for the browser to decide.
 const swipes: List<List<(F64, F64)>> = [
   [(0.0, 200.0)],
   [(0.0, -200.0)],
   [(60.0, 160.0)],
-  [(-90.0, 90.0)],
+  [(90.0, 90.0)],
   [(120.0, 0.0)],
   [(8.0, 0.0), (40.0, 200.0)],
-  [(-60.0, 0.0), (-60.0, 120.0)],
+  [(60.0, 0.0), (60.0, 120.0)],
 ]
 
 test "a touch on any slider that scrolls or is interrupted changes no fern, range or brood" {
@@ -114,7 +114,8 @@ test "a touch on any slider that scrolls or is interrupted changes no fern, rang
       box = tab.bounding_box(control)
       (x, y) = (box.width * (0.05 + 0.9 * rng.float()), box.height / 2.0)
       tab.finger_down(control, x, y)
-      for (across, down) in swipe { tab.finger_move(control, x + across, y + down) }
+      way = if box.x + x < 195.0 { 1.0 } else { -1.0 }
+      for (across, down) in swipe { tab.finger_move(control, x + way * across, y + down) }
 
       // It rests for long enough that a new brood could come.
       wait(300ms)

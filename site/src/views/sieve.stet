@@ -8,14 +8,27 @@ import ../state/studio
 const chart_height = 20.0
 
 pub view Sieve() {
-  var thumbs = range_slider.Range { low: nursery.range.low, high: nursery.range.high }
+  var thumbs = thumbs_at(nursery.range)
+  var fingers = Set<Int>()
+  var replacements = 0
 
+  live marked = Range { low: @thumbs.low, high: @thumbs.high }
   live own_coverage = engine.coverage_of(studio.specimen.fern)
 
+  // A thumb jumps to a finger before anyone can tell whether it will scroll. So a touch only sets
+  // the range once it's lifted.
   task follow_thumbs {
-    restart on @thumbs
+    run while @fingers.is_empty()
+    restart on @marked
 
-    nursery.set_range(Range { low: @thumbs.low, high: @thumbs.high })
+    nursery.set_range(@marked)
+  }
+
+  // A slanting finger can go on moving a slider as it scrolls, so a new one takes this one's place.
+  fn take_back_touch() {
+    @thumbs = thumbs_at(nursery.range)
+    @fingers.clear()
+    @replacements += 1
   }
 
   <section aria-labelledby="coverage-title">
@@ -23,16 +36,22 @@ pub view Sieve() {
       <h2 id="coverage-title">"Coverage"</h2>
       <p class="hint" id="own-coverage">"Your fern is {@own_coverage}% solid."</p>
     </header>
-    <Chart own_coverage={@own_coverage}/>
+    <Chart marked={@marked} own_coverage={@own_coverage}/>
+    // A pen may be lifted elsewhere, so leaving the slider ends its touch too.
     <range_slider.Slider
       aria-label="Coverage to offer"
       low_label="Least coverage"
       high_label="Most coverage"
+      key={@replacements}
       value={edit @thumbs}
+      on.pointerdown={if event.touch or event.pen { _ = @fingers.add(event.id) }}
+      on.pointerup={_ = @fingers.swap_remove(event.id)}
+      on.pointerleave={_ = @fingers.swap_remove(event.id)}
+      on.pointercancel={take_back_touch()}
     />
     <p class="hint scale">
       <span>"Dust"</span>
-      <strong>"Offer {nursery.range.low}% to {nursery.range.high}%"</strong>
+      <strong>"Offer {@marked.low}% to {@marked.high}%"</strong>
       <span>"Blob"</span>
     </p>
     <p class="hint" id="sifted">
@@ -47,7 +66,11 @@ pub view Sieve() {
   </section>
 }
 
-view Chart(own_coverage: Int) {
+fn thumbs_at(range: Range) -> range_slider.Range {
+  range_slider.Range { low: range.low, high: range.high }
+}
+
+view Chart(marked: Range, own_coverage: Int) {
   live tried = nursery.shown_brood?.tried else []
   live counts = List.filled_by(101, percent => @tried.count(it => it == percent))
   live tallest = @counts.max() else 0
@@ -56,7 +79,7 @@ view Chart(own_coverage: Int) {
   live range = if nursery.is_looking_back and nursery.shown_brood is some(brood) {
     brood.range
   } else {
-    nursery.range
+    marked
   }
 
   <svg
