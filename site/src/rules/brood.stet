@@ -36,8 +36,12 @@ pub data Brood {
 
 // A brood whose percents are known to be its offspring's own. Only plain data can come out of Wasm,
 // and a `where` on Brood would measure each fern again, so this is what the page keeps. It shows
-// nine at a time, beginning with the one at `start`.
-pub type MeasuredBrood { pub readonly brood: Brood, pub readonly start: Size = 0 }
+// nine at a time, beginning with the one at `start`, and notes when those have all been drawn.
+pub type MeasuredBrood {
+  pub readonly brood: Brood,
+  pub readonly start: Size = 0,
+  pub readonly was_drawn: Bool = false,
+}
   claim every child in @brood.offspring { child.coverage == coverage(child.fern) }
   claim has_its_hybrids(@brood)
   claim @start % brood_size == 0 and (@start == 0 or @start < @brood.offspring.size)
@@ -45,7 +49,7 @@ pub type MeasuredBrood { pub readonly brood: Brood, pub readonly start: Size = 0
 pub fn MeasuredBrood.new(take brood: Brood) -> MeasuredBrood {
   proved require every child in brood.offspring { child.coverage == coverage(child.fern) }
   proved require has_its_hybrids(brood)
-  claim result.brood == old brood and result.start == 0
+  claim result.brood == old brood and result.start == 0 and not result.was_drawn
 
   MeasuredBrood { brood }
 }
@@ -148,13 +152,28 @@ pub fn MeasuredBrood.shown(self) -> List<Offspring> {
   @brood.offspring[@start..].first_items(brood_size).list()
 }
 
+// `pictures` has the fern that's drawn on each tile, by its place.
+pub fn MeasuredBrood.note_pictures(edit self, pictures: Map<Int, Fern>) {
+  claim @brood == old @brood and @start == old @start
+  claim @was_drawn
+    == (old @was_drawn or every i, child in @shown() { pictures.get(i) == child.fern })
+
+  for i, child in @shown() {
+    if pictures.get(i) != child.fern { return }
+  }
+
+  @was_drawn = true
+}
+
 pub fn MeasuredBrood.has_others(self) -> Bool { @brood.offspring.size > brood_size }
 
 // Goes on to the next nine or the rest, and starts over once all have been shown.
 pub fn MeasuredBrood.show_next(edit self) {
   claim @brood == old @brood and @start == start_after(1, old @start, @brood.offspring.size)
+  claim not @was_drawn
 
   @start = if @start + brood_size < @brood.offspring.size { @start + brood_size } else { 0 }
+  @was_drawn = false
 }
 
 pub spec fn start_after(presses: Int, start: Int, size: Int) -> Int {

@@ -6,6 +6,7 @@ import ../engine
 import ../jobs { Breeder }
 import ../rules/brood { MeasuredBrood, Offspring, Range, start_after, usual_range }
 import ../rules/coverage { coverage }
+import ../rules/fern { Fern }
 import ../rules/hybrid { descends, hybrids_of }
 import ../rules/mutation { Wildness, inherits, keeps_locks }
 import ./studio
@@ -18,6 +19,9 @@ pub var is_breeding = true
 pub var brood_count = 0
 var last_brood: MeasuredBrood? = none
 var wants_last_brood = false
+
+// The fern that's drawn on each tile, by its place. A tile is blank for a moment before that.
+var pictures = Map<Int, Fern>()
 
 live mate = studio.mate?.specimen.fern
 
@@ -41,6 +45,9 @@ pub live is_stale = not @is_looking_back and not @is_current
 
 live offers = @showing?.offers(studio.specimen.fern, @mate, @range) else []
 
+// Whatever sets the last brood, it's one that was shown.
+tested claim @last_brood?.was_drawn != false
+
 task keep_breeding {
   restart on studio.settled.fern, @mate, @range, @wildness, @seed
 
@@ -61,6 +68,17 @@ task keep_breeding {
 
   @is_breeding = false
 }
+
+// A new brood may have its pictures already, since a tile keeps its own if its fern stays the same.
+task follow_pictures {
+  restart on @pictures, @measured
+
+  if edit @measured is some(measured) { measured.note_pictures(@pictures) }
+}
+
+pub fn note_blank(index: Int) { _ = @pictures.swap_remove(index) }
+
+pub fn note_drawn(index: Int, fern: Fern) { @pictures[index] = fern }
 
 pub data InWorker {}
 
@@ -118,6 +136,9 @@ pub fn breed_again() {
   } else {
     @last_brood == old @showing
   }
+
+  // Nobody loses the last brood to one that they weren't shown.
+  claim @last_brood == old @last_brood or @last_brood?.was_drawn == true
 
   @last_brood = brood_to_keep()
   if @is_current and edit @measured is some(measured) and measured.has_others() {
@@ -181,6 +202,10 @@ pub fn adopt(index: Int) {
   claim if studio.set_offspring never called or old @is_crossing { @last_brood == old @last_brood }
   claim if studio.set_offspring called and not old @is_crossing { @last_brood == old @showing }
   claim @last_brood == old @last_brood or @last_brood?.brood.mate is none
+
+  // Nobody picks a blank tile, or loses the last brood to one that they weren't shown.
+  claim before studio.set_offspring(fern) { @pictures.get(index) == fern }
+  claim @last_brood == old @last_brood or @last_brood?.was_drawn == true
 
   child = offer_at(index) else return
 

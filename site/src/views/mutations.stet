@@ -94,7 +94,11 @@ view Offer(index: Int) {
       aria-disabled={nursery.offer_at(index) is none}
       on.click={if event.click_count < 2 { nursery.adopt(index) }}
     >
-      <Chip specimen={Specimen { fern: child.fern, mineral: studio.settled.mineral }}/>
+      <Chip
+        specimen={Specimen { fern: child.fern, mineral: studio.settled.mineral }}
+        on.blank={nursery.note_blank(index)}
+        on.drawn={nursery.note_drawn(index, value.fern)}
+      />
       if not nursery.is_stale {
         <span>"{child.coverage}%"</span>
         <small class="marks">
