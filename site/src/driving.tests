@@ -71,6 +71,11 @@ pub fn offered(tab: BrowserTab) -> List<Int> {
     .map(text => text.replace("%", "").to_int() else panic("that isn't a percent"))
 }
 
+// Whether this tile has yet to get its picture, which is when its canvas is given a size.
+pub fn is_blank(tab: BrowserTab, number: Int) -> Bool {
+  tab.count(css(".offer:nth-child({number}) canvas[width]")) == 0
+}
+
 // What's on the stone, as the tab has saved it.
 pub fn specimen_in(tab: BrowserTab) -> Specimen {
   specimen_of(tab.stored(:session, "tab_specimen"))

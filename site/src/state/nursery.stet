@@ -103,7 +103,7 @@ fn new_seed() -> Int { Random.below(1 << 30) }
 // What the last brood becomes at a pick or at Breed again.
 fn brood_to_keep() -> MeasuredBrood? {
   has_mutations = not @is_crossing and not @shown.is_empty() and @shown_brood?.mate is none
-  if has_mutations { @showing } else { @last_brood }
+  if has_mutations and @showing?.was_drawn == true { @showing } else { @last_brood }
 }
 
 pub fn toggle_look_back() {
@@ -122,7 +122,7 @@ pub fn toggle_look_back() {
   @wants_last_brood = @can_look_back and not @is_looking_back
 }
 
-pub fn breed_again() {
+pub fn breed_again(is_second_click: Bool = false) {
   // It goes on through a brood of more than nine, and doesn't breed another in its place.
   claim if old @is_current and old @measured is some(was) and was.brood.offspring.size > 9 {
     @seed == old @seed
@@ -130,8 +130,11 @@ pub fn breed_again() {
       and @measured?.start == start_after(1, was.start, was.brood.offspring.size)
   }
 
-  // It keeps the mutations in sight, if there are any.
-  claim if old (@is_crossing or @shown.is_empty() or @shown_brood?.mate is not none) {
+  // It keeps the mutations in sight, if there are any and they've all been drawn. The second half
+  // of a double click is no choice to leave those that the first half bred.
+  claim if is_second_click
+      or old (@is_crossing or @shown.is_empty() or @shown_brood?.mate is not none)
+      or old (@showing?.was_drawn != true) {
     @last_brood == old @last_brood
   } else {
     @last_brood == old @showing
@@ -140,7 +143,7 @@ pub fn breed_again() {
   // Nobody loses the last brood to one that they weren't shown.
   claim @last_brood == old @last_brood or @last_brood?.was_drawn == true
 
-  @last_brood = brood_to_keep()
+  if not is_second_click { @last_brood = brood_to_keep() }
   if @is_current and edit @measured is some(measured) and measured.has_others() {
     measured.show_next()
   } else {
@@ -154,7 +157,8 @@ pub fn set_wildness(wildness: Wildness) { @wildness = wildness }
 
 // What picking this tile would give, if it can be picked.
 pub fn offer_at(index: Int) -> Offspring? {
-  if @shown.get(index) is none { return none }
+  tile = try @shown.get(index)
+  if @pictures.get(index) != tile.fern { return none }
   if @is_looking_back {
     return (try @showing).offer_again(index, studio.specimen.fern, @range)
   }
@@ -181,26 +185,35 @@ pub fn adopt(index: Int) {
     every part in studio.specimen.fern.parts { not part.is_locked or fern.parts.has(part) }
   }
 
-  // A pick gives the fern that's in that place. One of the present brood is refused just if that's
-  // out of date, and one of the last brood just for the range or a lock.
+  // A pick gives the fern that's in that place. Once it's drawn, one of the present brood is
+  // refused just if that's out of date, and one of the last brood just for the range or a lock.
   claim before studio.set_offspring(fern) {
     (@is_looking_back or @is_current) and @shown.get(index)?.fern == fern
   }
 
-  claim if old (not @is_looking_back and @is_current and @shown.get(index) is not none) {
+  claim if old (not @is_looking_back
+      and @is_current
+      and @shown.get(index) is some(tile)
+      and @pictures.get(index) == tile.fern) {
     studio.set_offspring called
   }
 
   claim if old (@is_looking_back
       and @shown.get(index) is some(tile)
+      and @pictures.get(index) == tile.fern
       and @range.low <= coverage(tile.fern) <= @range.high
       and keeps_locks(tile.fern, studio.specimen.fern)) {
     studio.set_offspring called
   }
 
-  // Just the pick of a mutation replaces the last brood, with the one that it was picked from.
-  claim if studio.set_offspring never called or old @is_crossing { @last_brood == old @last_brood }
-  claim if studio.set_offspring called and not old @is_crossing { @last_brood == old @showing }
+  // Just the pick of a mutation replaces the last brood, with the one that it was picked from, and
+  // only if that has all been drawn.
+  claim if studio.set_offspring called and old (not @is_crossing and @showing?.was_drawn == true) {
+    @last_brood == old @showing
+  } else {
+    @last_brood == old @last_brood
+  }
+
   claim @last_brood == old @last_brood or @last_brood?.brood.mate is none
 
   // Nobody picks a blank tile, or loses the last brood to one that they weren't shown.

@@ -1,7 +1,7 @@
 import json
 import random
 import test_tabs { BrowserTab, css, wait }
-import ../driving { choose_mate, cross_with, mate_name, offered, open_page, sifted }
+import ../driving { choose_mate, cross_with, is_blank, mate_name, offered, open_page, sifted }
 import ../picture/specimen { Specimen }
 import ../rules/fern { Fern }
 import ../rules/starters { Starter }
@@ -44,11 +44,12 @@ fn pick(tab: BrowserTab, asked: Range, edit rng: random.Rng) -> Bool {
   in_sight = tab.count(css(".offer"))
   if in_sight == 0 { return false }
   (index, labels, parent) = (rng.below(in_sight), tab.texts(css(".offer span")), fern_in(tab))
+  was_blank = is_blank(tab, index + 1)
   tab.press_in("Mutation {index + 1}", "enter")
   child = fern_in(tab)
 
   // A dimmed brood has no labels.
-  expect (child == parent) == labels.is_empty()
+  expect (child == parent) == (labels.is_empty() or was_blank)
   if child == parent { return false }
 
   expect asked.low <= coverage(child) <= asked.high and labels[index] == "{coverage(child)}%"
@@ -82,9 +83,10 @@ fn pick_hybrid(tab: BrowserTab, mate: Starter, asked: Range, edit rng: random.Rn
   in_sight = tab.count(css(".offer"))
   if in_sight == 0 { return false }
   (index, labels, parent) = (rng.below(in_sight), tab.texts(css(".offer span")), fern_in(tab))
+  was_blank = is_blank(tab, index + 1)
   tab.press_in(css(".offer:nth-child({index + 1})"), "enter")
   child = fern_in(tab)
-  expect (child == parent) == labels.is_empty()
+  expect (child == parent) == (labels.is_empty() or was_blank)
   if child == parent { return false }
 
   expect asked.low <= coverage(child) <= asked.high and labels[index] == "{coverage(child)}%"
@@ -125,14 +127,15 @@ test "after any changes, a hybrid is of the present parents, in range and keeps 
 // Tries one of the last brood's ferns, which have these percents, and checks what comes of it.
 fn pick_again(tab: BrowserTab, kept: [Int], asked: Range, edit rng: random.Rng) {
   (index, parent) = (rng.below(kept.size), fern_in(tab))
+  was_blank = is_blank(tab, index + 1)
   is_dimmed = tab.attribute("Mutation {index + 1}", "aria-disabled") == "true"
   tab.press_in("Mutation {index + 1}", "enter")
   child = fern_in(tab)
   expect is_dimmed == (tab.attribute("Last brood", "aria-pressed") == "true")
   expect if is_dimmed { child == parent } else { coverage(child) == kept[index] }
 
-  is_in_range = asked.low <= kept[index] <= asked.high
-  expect if is_in_range { not is_dimmed or parent != parent.unlocked() } else { is_dimmed }
+  is_on_offer = asked.low <= kept[index] <= asked.high and not was_blank
+  expect if is_on_offer { not is_dimmed or parent != parent.unlocked() } else { is_dimmed }
   for i, part in parent.parts { expect not part.is_locked or child.parts.get(i) == part }
 }
 

@@ -1,12 +1,11 @@
 import random
 import test_tabs { BrowserTab, css, wait }
-import ../driving { choose_mate, mate_name, offered, open_page, specimen_in }
+import ../driving { choose_mate, is_blank, mate_name, offered, open_page, specimen_in }
 import ../rules/mutation { Wildness }
 import ../rules/starters { Starter }
 
 with test_tabs
 
-// A canvas is given its size along with its picture.
 const blank = css(".offer canvas:not([width])")
 
 // Breeding begins after 60 ms, and then it and the pictures each take 10 ms in a test.
@@ -45,10 +44,6 @@ test "a second press of Enter on a blank tile picks nothing" {
 }
 
 type Press = breed | pick | look | mineral | wildness | mate
-
-fn is_blank(tab: BrowserTab, number: Int) -> Bool {
-  tab.count(css(".offer:nth-child({number}) canvas[width]")) == 0
-}
 
 // The percents of the mutations or hybrids in sight, even if they're dimmed.
 fn in_sight(tab: BrowserTab) -> List<Text?> {

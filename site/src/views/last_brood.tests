@@ -253,6 +253,9 @@ test "the last brood can be picked from a keyboard while the next is still being
   fifth = tried_out(tab, "Mutation 5")
   tab.click("Moss")
   tab.press_in("Last brood", "enter")
+
+  // The pictures take 10 ms, and the next brood 70.
+  wait(20ms)
   tab.press_in("Mutation 5", "enter")
   wait(300ms)
   expect specimen_in(tab) == fifth and not is_looking_back(tab) and tab.is_focused("Mutation 5")

@@ -106,7 +106,7 @@ test "frames that both ferns have make no more hybrids" {
 
 // Picks the hybrid of this percent, and returns the numbers that its tile had.
 fn pick(tab: BrowserTab, percent: Int) -> List<Text> {
-  if not offered(tab).has(percent) { tab.click("Breed again") }
+  if not offered(tab).has(percent) { press(tab, ["Breed again"]) }
   index = offered(tab).find(percent) else panic("no hybrid has that percent")
   marks = tab.texts(css(".offer:nth-child({index + 1}) .marks b"))
   tab.click("Hybrid {index + 1}")

@@ -2,7 +2,7 @@
 
 .offer[aria-disabled="true"] { opacity: 0.3 }
 
-/* A fern of the last brood keeps its percent, which has to be read even if it can't be picked. */
+/* A blank tile, or a fern of the last brood, keeps its percent, which has to be read even if it can't be picked. */
 .offer[aria-disabled="true"]:has(span) { opacity: 1 }
 .offer[aria-disabled="true"]:has(span) :global(canvas) { opacity: 0.3 }
 

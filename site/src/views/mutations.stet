@@ -50,7 +50,9 @@ pub view Mutations() {
         }
       </div>
       <div class="broods">
-        <button on.click={nursery.breed_again()}><Icon name={icons.dices}/>"Breed again"</button>
+        <button on.click={nursery.breed_again(is_second_click: event.click_count > 1)}>
+          <Icon name={icons.dices}/>"Breed again"
+        </button>
         <button
           aria-pressed={nursery.is_looking_back}
           disabled={not nursery.can_look_back}
@@ -79,8 +81,9 @@ table advice(fit_range: Bool, fit_locks: Bool) -> Str {
   false | false => "Widen your range and unlock frames to pick one."
 }
 
-// A stale brood stays in sight until the next is ready, but it's dimmed and can't be chosen. The
-// button isn't `disabled`, since that would take the keyboard's focus away at each generation.
+// A stale brood stays in sight until the next is ready, but it's dimmed and can't be chosen, as a
+// blank tile is. The button isn't `disabled`, since that would take the keyboard's focus away at
+// each generation.
 view Offer(index: Int) {
   if nursery.shown_brood is some(brood) and nursery.shown.get(index) is some(child) {
     noun = if brood.mate is none { "Mutation" } else { "Hybrid" }
