@@ -1,3 +1,4 @@
+import random
 import test_tabs { BrowserTab, css, wait }
 import ../driving { formulas, offered, open_page, overlay, specimen_in }
 
@@ -57,4 +58,42 @@ test "a drag is measured from where it went down, so it can come back for a smal
   expect root_in(tab) == ["+0.0000", "+0.0900"]
   slide(tab, ".handles .tag", [(20.0, 0.0), (1.0, 0.0)])
   expect root_in(tab) == ["+0.0020", "+0.0900"]
+}
+
+const pieces: List<Text> = [
+  ".frame.ink-1 .tag", ".handles .tag", ".grip-knob", ".grip-top", ".grip-side",
+  ".frame.ink-4 .tag",
+]
+
+test "a press on any piece changes the fern just if it has been 4 pixels away, or 10 for a finger" {
+  set_time_limit(5m)
+  (tab, is_finger) = (open_page(), each(false, true))
+  (frond, reach) = (specimen_in(tab), if is_finger { 10 } else { 4 })
+  var rng = random.new(reach)
+
+  for piece in pieces {
+    // The first wanders farther in all than a drag has to go, and the last just reaches that.
+    near = List
+      .filled_by(5, _ => (rng.between(-reach, reach), rng.between(-reach, reach)))
+      .filter(((across, down)) => across * across + down * down < reach * reach)
+    way = if rng.chance(0.5) { 1 } else { -1 }
+    slant = if is_finger { 8 } else { 3 }
+    for path in [
+      near + [(reach - 1, 0), (0, 1 - reach)],
+      [(way * slant, slant), (1, 1)],
+      [if rng.chance(0.5) { (way * reach, 0) } else { (0, way * reach) }],
+    ] {
+      is_drag = path.any(((across, down)) => across * across + down * down >= reach * reach)
+      slide(
+        tab,
+        piece,
+        path.map(((across, down)) => (F64(across), F64(down))),
+        is_finger: is_finger,
+      )
+      expect (piece, path, specimen_in(tab) != frond) == (piece, path, is_drag)
+      if is_drag { tab.click("Undo") }
+      wait(400ms)
+      expect specimen_in(tab) == frond and tab.is_disabled("Undo")
+    }
+  }
 }
