@@ -10,9 +10,16 @@ import ../state/studio { Drag }
 pub const side = 1000.0
 const knob_stalk = 40.0
 
+// A press only selects until it has gone this many of the window's pixels, since a hand can slip.
+const mouse_slip = 4.0
+const finger_slip = 10.0
+
 pub view Overlay() {
   // A piece notes that it was pressed, and then the drawing's own handler finds where.
   var pressed: (Int, Grip)? = none
+
+  // Where in the window the pointer went down, until it has gone far enough to be dragging.
+  var resting_at: Vector? = none
 
   live shapes = studio.specimen.fern.parts.map(part => Shape.of(part.frame))
 
@@ -25,7 +32,19 @@ pub view Overlay() {
     (index, grip) = @pressed.take() else return
     if event.button == 0 {
       studio.start_drag(index, Drag { pointer: event.id, grip, from: spot_under(event) })
+      if studio.is_dragged_by(event.id) { @resting_at = vec2(event.client_x, event.client_y) }
     }
+  }
+
+  fn follow(event: PointerEvent) {
+    slip = if event.touch { finger_slip } else { mouse_slip }
+    if @resting_at is some(start)
+        and (vec2(event.client_x, event.client_y) - start).length() < slip {
+      return
+    }
+
+    @resting_at = none
+    studio.drag_to(spot_under(event))
   }
 
   <svg
@@ -34,7 +53,7 @@ pub view Overlay() {
     aria-hidden="true"
     class.dragging={studio.drag is not none}
     on.pointerdown={press(event)}
-    on.pointermove={if studio.is_dragged_by(event.id) { studio.drag_to(spot_under(event)) }}
+    on.pointermove={if studio.is_dragged_by(event.id) { follow(event) }}
     on.pointerup={if studio.is_dragged_by(event.id) { studio.settle() }}
     on.pointercancel={if studio.is_dragged_by(event.id) { studio.cancel_gesture() }}
   >
