@@ -1,5 +1,7 @@
 # Reviews
 
+Each review describes the commit that it names. Bugs 1 to 4 have since been fixed, as has the click that slips. The owner has also settled that the last brood stays dimmed for a range or a lock, and that undoing your changes to a link's fern gives the next visit your own again.
+
 ## 8 January 2027, a second look, at 3f92f61
 
 This looked where the first review, below, didn't. It found two more bugs, and all four are unfixed. The new ones were seen on the built site, in Chromium, and are numbered on from the first two.
