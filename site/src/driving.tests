@@ -1,6 +1,6 @@
 // Steps and questions that the page tests share.
 import json
-import test_tabs { BrowserTab, css, open_tab, wait }
+import test_tabs { BrowserTab, css, open_blank_tab, open_tab, wait }
 import ./picture/specimen { Specimen }
 import ./rules/starters { Starter }
 
@@ -13,6 +13,27 @@ pub fn open_page(address: Str = "/") -> BrowserTab {
   tab.set_frame_rate(10)
   wait(1s)
   tab
+}
+
+pub fn open_on_phone(width: Int, height: Int) -> BrowserTab {
+  tab = open_blank_tab()
+  tab.add_touch_screen()
+  tab.resize(width, height)
+  tab.visit("/")
+  tab.set_frame_rate(10)
+  wait(1s)
+  tab
+}
+
+// This is long enough for a brood to be bred and drawn.
+pub fn wait_for_brood() { wait(200ms) }
+
+// Clicks each button in turn, and waits for any breeding after each.
+pub fn press(tab: BrowserTab, labels: [Str]) {
+  for label in labels {
+    tab.click(label)
+    wait_for_brood()
+  }
 }
 
 // The stain's opacity at 25 spots around the middle of the stage.
@@ -65,6 +86,9 @@ pub fn save_favorites(tab: BrowserTab, count: Int) {
   tab.store(:local, "favorites", json.encode(specimens))
 }
 
+// The selector of the tile in this place, counting from 1.
+pub fn tile(number: Int) -> Text { ".offer:nth-child({number})" }
+
 // The percents of the mutations or hybrids on offer. A dimmed brood has none.
 pub fn offered(tab: BrowserTab) -> List<Int> {
   tab.texts(css(".offer span"))
@@ -73,7 +97,7 @@ pub fn offered(tab: BrowserTab) -> List<Int> {
 
 // Whether this tile has yet to get its picture, which is when its canvas is given a size.
 pub fn is_blank(tab: BrowserTab, number: Int) -> Bool {
-  tab.count(css(".offer:nth-child({number}) canvas[width]")) == 0
+  tab.count(css("{tile(number)} canvas[width]")) == 0
 }
 
 // What's on the stone, as the tab has saved it.
@@ -89,6 +113,12 @@ fn specimen_of(saved: Str?) -> Specimen {
   json.try_decode<Specimen>(text) else panic("the saved specimen can't be read")
 }
 
+pub fn copied_code(tab: BrowserTab) -> Text {
+  tab.click("Copy link")
+  (_, some(code)) = (tab.copied() else "").cut_text("?fern=") else panic("no link was copied")
+  code
+}
+
 // This doesn't wait for the hybrids.
 pub fn choose_mate(tab: BrowserTab, name: Str) {
   tab.click("Cross with…")
@@ -97,7 +127,7 @@ pub fn choose_mate(tab: BrowserTab, name: Str) {
 
 pub fn cross_with(tab: BrowserTab, name: Str) {
   choose_mate(tab, name)
-  wait(200ms)
+  wait_for_brood()
 }
 
 pub fn mate_name(tab: BrowserTab) -> Text? { tab.texts(css("#mate strong")).first() }
@@ -105,8 +135,8 @@ pub fn mate_name(tab: BrowserTab) -> Text? { tab.texts(css("#mate strong")).firs
 pub fn sifted(tab: BrowserTab) -> Text { tab.texts(css("#sifted")).join("") }
 
 // The red of some pixels along the middle of a chip, which is 240 pixels wide.
-pub fn chip_samples(tab: BrowserTab, tile: Str) -> List<Int> {
-  chip = css("{tile} canvas")
+pub fn chip_samples(tab: BrowserTab, holder: Str) -> List<Int> {
+  chip = css("{holder} canvas")
   pixel = tab.bounding_box(chip).width / 240.0
   List.filled_by(8, i => tab.color_at(chip, (50.5 + 20.0 * F64(i)) * pixel, 120.5 * pixel).r)
 }

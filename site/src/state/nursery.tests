@@ -1,8 +1,9 @@
-import json
 import random
 import test_tabs { BrowserTab, css, wait }
-import ../driving { choose_mate, cross_with, is_blank, mate_name, offered, open_page, sifted }
-import ../picture/specimen { Specimen }
+import ../driving {
+  choose_mate, cross_with, is_blank, mate_name, next_visit_in, offered, open_page, sifted,
+  specimen_in, tile,
+}
 import ../rules/fern { Fern }
 import ../rules/starters { Starter }
 
@@ -10,14 +11,15 @@ with test_tabs
 
 type Change = lock | turn | flip | add | remove | low | high | wildness | breed | starter | undo
 
-fn fern_in(tab: BrowserTab) -> Fern {
-  text = tab.stored(:local, "specimen") else return Starter.frond.fern()
-  json.try_decode<Specimen>(text)?.fern else panic("the saved specimen can't be read")
+// These tests have one tab and no link, so the next visit has to keep up with the stone.
+fn fern_on_stone(tab: BrowserTab) -> Fern {
+  expect next_visit_in(tab) == specimen_in(tab)
+  specimen_in(tab).fern
 }
 
 // Makes a change as a person would, and notes the range that they've asked for.
 fn make(change: Change, tab: BrowserTab, edit asked: Range, edit rng: random.Rng) {
-  frames = fern_in(tab).parts.size
+  frames = fern_on_stone(tab).parts.size
   match change {
     :lock => tab.click("Lock frame {1 + rng.below(frames)}")
     :turn => tab.type("Turn", "{rng.between(-90, 90)}")
@@ -39,22 +41,31 @@ fn make(change: Change, tab: BrowserTab, edit asked: Range, edit rng: random.Rng
   }
 }
 
-// Tries one of the mutations in sight, checks what comes of it, and returns whether it was taken.
-fn pick(tab: BrowserTab, asked: Range, edit rng: random.Rng) -> Bool {
+// Tries one of the tiles, checks what comes of it, and returns whether it was taken. A hybrid's
+// pick is then undone, so that the crossing goes on.
+fn pick(tab: BrowserTab, mate: Starter?, asked: Range, edit rng: random.Rng) -> Bool {
   in_sight = tab.count(css(".offer"))
   if in_sight == 0 { return false }
-  (index, labels, parent) = (rng.below(in_sight), tab.texts(css(".offer span")), fern_in(tab))
-  was_blank = is_blank(tab, index + 1)
-  tab.press_in("Mutation {index + 1}", "enter")
-  child = fern_in(tab)
+  (index, labels) = (rng.below(in_sight), tab.texts(css(".offer span")))
+  (parent, was_blank) = (fern_on_stone(tab), is_blank(tab, index + 1))
+  tab.press_in(if mate is none { "Mutation {index + 1}" } else { css(tile(index + 1)) }, "enter")
+  child = fern_on_stone(tab)
 
   // A dimmed brood has no labels.
   expect (child == parent) == (labels.is_empty() or was_blank)
   if child == parent { return false }
 
   expect asked.low <= coverage(child) <= asked.high and labels[index] == "{coverage(child)}%"
-  expect child.parts.map(part => part.is_locked) == parent.parts.map(part => part.is_locked)
   expect child.parts.filter(part => part.is_locked) == parent.parts.filter(part => part.is_locked)
+  if mate?.fern() is some(other) {
+    expect child.frames().all(frame => parent.frames().has(frame) or other.frames().has(frame))
+    expect mate_name(tab) is none
+    tab.click("Undo")
+    expect fern_on_stone(tab) == parent
+  } else {
+    expect child.parts.map(part => part.is_locked) == parent.parts.map(part => part.is_locked)
+  }
+
   true
 }
 
@@ -66,36 +77,16 @@ test "after any changes, a pick is in the range that was asked for and keeps the
   rng.shuffle(edit changes)
   tab.click("Lock frame {1 + rng.below(4)}")
   wait(100ms)
-  expect pick(tab, asked, edit rng)
+  expect pick(tab, none, asked, edit rng)
 
   for change in changes {
     make(change, tab, edit asked, edit rng)
 
     // The page breeds 60 ms after a change, so some picks come before that and some after.
     wait(35ms * rng.below(4))
-    _ = pick(tab, asked, edit rng)
+    _ = pick(tab, none, asked, edit rng)
     wait(35ms * rng.below(4))
   }
-}
-
-// Tries one of the hybrids in sight, checks what comes of it, and returns whether it was taken.
-fn pick_hybrid(tab: BrowserTab, mate: Starter, asked: Range, edit rng: random.Rng) -> Bool {
-  in_sight = tab.count(css(".offer"))
-  if in_sight == 0 { return false }
-  (index, labels, parent) = (rng.below(in_sight), tab.texts(css(".offer span")), fern_in(tab))
-  was_blank = is_blank(tab, index + 1)
-  tab.press_in(css(".offer:nth-child({index + 1})"), "enter")
-  child = fern_in(tab)
-  expect (child == parent) == (labels.is_empty() or was_blank)
-  if child == parent { return false }
-
-  expect asked.low <= coverage(child) <= asked.high and labels[index] == "{coverage(child)}%"
-  expect child.frames().all(frame => parent.frames().has(frame) or mate.fern().frames().has(frame))
-  expect child.parts.filter(part => part.is_locked) == parent.parts.filter(part => part.is_locked)
-  expect mate_name(tab) is none
-  tab.click("Undo")
-  expect fern_in(tab) == parent
-  true
 }
 
 test "after any changes, a hybrid is of the present parents, in range and keeps the locked frames" {
@@ -106,7 +97,7 @@ test "after any changes, a hybrid is of the present parents, in range and keeps 
   rng.shuffle(edit changes)
   tab.click("Lock frame {1 + rng.below(4)}")
   cross_with(tab, other.label)
-  expect pick_hybrid(tab, other, asked, edit rng)
+  expect pick(tab, other, asked, edit rng)
 
   for change in changes {
     // The wildness can't be changed while crossing, so the mate is changed in its place.
@@ -118,7 +109,7 @@ test "after any changes, a hybrid is of the present parents, in range and keeps 
     }
 
     wait(35ms * rng.below(4))
-    _ = pick_hybrid(tab, other, asked, edit rng)
+    _ = pick(tab, other, asked, edit rng)
     expect mate_name(tab) == other.label
     wait(35ms * rng.below(4))
   }
@@ -126,11 +117,11 @@ test "after any changes, a hybrid is of the present parents, in range and keeps 
 
 // Tries one of the last brood's ferns, which have these percents, and checks what comes of it.
 fn pick_again(tab: BrowserTab, kept: [Int], asked: Range, edit rng: random.Rng) {
-  (index, parent) = (rng.below(kept.size), fern_in(tab))
+  (index, parent) = (rng.below(kept.size), fern_on_stone(tab))
   was_blank = is_blank(tab, index + 1)
   is_dimmed = tab.attribute("Mutation {index + 1}", "aria-disabled") == "true"
   tab.press_in("Mutation {index + 1}", "enter")
-  child = fern_in(tab)
+  child = fern_on_stone(tab)
   expect is_dimmed == (tab.attribute("Last brood", "aria-pressed") == "true")
   expect if is_dimmed { child == parent } else { coverage(child) == kept[index] }
 

@@ -1,8 +1,8 @@
 import random
 import test_tabs { BrowserTab, css, wait }
 import ../driving {
-  choose_mate, cross_with, formulas, mate_name, next_visit_in, open_page, overlay, pull,
-  specimen_in, work_in,
+  choose_mate, copied_code, cross_with, formulas, mate_name, next_visit_in, open_page, overlay,
+  pull, specimen_in, work_in,
 }
 import ../rules/dial { Dial }
 import ../rules/judged { open_spiral, twig }
@@ -131,11 +131,6 @@ const handles: List<Text> = [
   css(".handles .tag"), css(".grip-knob"), css(".grip-top"), css(".grip-side"),
 ]
 
-fn copied_link(tab: BrowserTab) -> Text? {
-  tab.click("Copy link")
-  tab.copied()
-}
-
 data Spot { target: Text, x: F64, y: F64 }
 
 // Where to press a slider or a piece of the overlay, and two spots to slide it to.
@@ -169,7 +164,7 @@ fn move_to(tab: BrowserTab, spot: Spot, is_finger: Bool) {
 test "a touch on any control is kept if it's lifted, dropped if it's interrupted, and never hangs" {
   set_time_limit(5m)
   (tab, is_lifted) = (open_page(), each(true, false))
-  (frond, its_link) = (formulas(tab), copied_link(tab))
+  (frond, its_code) = (formulas(tab), copied_code(tab))
   for control in Dial.all.map(dial => "{dial.label}") + handles {
     path = path_on(tab, control)
     press_at(tab, path[0], true)
@@ -179,7 +174,7 @@ test "a touch on any control is kept if it's lifted, dropped if it's interrupted
     if is_lifted { tab.finger_up() } else { tab.cancel_touch() }
     wait(100ms)
     expect formulas(tab) == if is_lifted { dragged } else { frond }
-    expect (copied_link(tab) != its_link) == is_lifted and tab.is_enabled("Undo") == is_lifted
+    expect (copied_code(tab) != its_code) == is_lifted and tab.is_enabled("Undo") == is_lifted
     expect tab.has_text(css("#sifted"), "Measured")
     if is_lifted { tab.click("Undo") }
     wait(400ms)

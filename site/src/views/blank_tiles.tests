@@ -1,6 +1,6 @@
 import random
 import test_tabs { BrowserTab, css, wait }
-import ../driving { choose_mate, is_blank, mate_name, offered, open_page, specimen_in }
+import ../driving { choose_mate, is_blank, mate_name, offered, open_page, specimen_in, tile }
 import ../rules/mutation { Wildness }
 import ../rules/starters { Starter }
 
@@ -47,10 +47,8 @@ type Press = breed | pick | look | mineral | wildness | mate
 
 // The percents of the mutations or hybrids in sight, even if they're dimmed.
 fn in_sight(tab: BrowserTab) -> List<Text?> {
-  List.filled_by(tab.count(css(".offer")), i => tab.attribute(tile(i + 1), "aria-description"))
+  List.filled_by(tab.count(css(".offer")), i => tab.attribute(css(tile(i + 1)), "aria-description"))
 }
-
-fn tile(number: Int) -> Text { css(".offer:nth-child({number})") }
 
 test "however hasty the presses, each pick has its picture, and the last brood had all of its own" {
   set_time_limit(5m)
@@ -78,7 +76,7 @@ test "however hasty the presses, each pick has its picture, and the last brood h
       :pick => if not seen.is_empty() {
         number = 1 + rng.below(seen.size)
         was_blank = is_blank(tab, number)
-        tab.press_in(tile(number), "enter")
+        tab.press_in(css(tile(number)), "enter")
         expect not was_blank or specimen_in(tab) == parent
         if can_be_kept and specimen_in(tab) != parent { kept = seen }
       }

@@ -1,5 +1,7 @@
 import test_tabs { BrowserTab, css, wait }
-import ../driving { chip_samples, choose_mate, cross_with, offered, open_page, sifted, specimen_in }
+import ../driving {
+  chip_samples, choose_mate, cross_with, offered, open_page, press, sifted, specimen_in, tile,
+}
 import ../picture/specimen { Specimen }
 import ../rules/starters { Starter }
 
@@ -18,21 +20,13 @@ fn sight(tab: BrowserTab) -> Sight {
 }
 
 fn pictures(tab: BrowserTab) -> List<List<Int>> {
-  List.filled_by(9, i => chip_samples(tab, ".offer:nth-child({i + 1})"))
+  List.filled_by(9, i => chip_samples(tab, tile(i + 1)))
 }
 
 fn is_looking_back(tab: BrowserTab) -> Bool {
   is_pressed = tab.attribute("Last brood", "aria-pressed") == "true"
   expect tab.texts(css("#mutations-title")) == [if is_pressed { "Last brood" } else { "Mutations" }]
   is_pressed
-}
-
-// Waits for any breeding after each press.
-fn press(tab: BrowserTab, labels: [Str]) {
-  for label in labels {
-    tab.click(label)
-    wait(300ms)
-  }
 }
 
 test "after a pick, the last brood is as it was, and the stone and Undo are left alone" {
@@ -195,8 +189,8 @@ test "the two broods can be compared from a keyboard, on a phone" {
 }
 
 // The specimen that this tile gives when it's picked in the usual way, which is then undone.
-fn tried_out(tab: BrowserTab, tile: Str) -> Specimen {
-  press(tab, [tile])
+fn tried_out(tab: BrowserTab, label: Str) -> Specimen {
+  press(tab, [label])
   picked = specimen_in(tab)
   press(tab, ["Undo"])
   picked

@@ -1,10 +1,10 @@
-import test_tabs { BrowserTab, css, open_blank_tab, role, wait }
+import test_tabs { BrowserTab, css, role, wait }
 import ../picture/specimen { Specimen }
 import ../rules/judged { fern_of }
 import ../rules/starters { Starter }
 import ../driving {
-  choose_mate, cross_with, formulas, mate_name, offered, open_page, save_favorites, sifted,
-  specimen_in,
+  choose_mate, cross_with, formulas, mate_name, offered, open_on_phone, open_page, press,
+  save_favorites, sifted, specimen_in, tile, wait_for_brood,
 }
 
 with test_tabs
@@ -29,7 +29,7 @@ fn offers_mutations(tab: BrowserTab) -> Bool {
 fn cross_with_last_favorite(tab: BrowserTab) {
   tab.click("Cross with…")
   tab.click(last_favorite)
-  wait(200ms)
+  wait_for_brood()
 }
 
 test "crossing Frond with Crozier offers twelve hybrids, nine at a time, and changes nothing else" {
@@ -48,7 +48,7 @@ test "crossing Frond with Crozier offers twelve hybrids, nine at a time, and cha
   expect offered(tab) == first
 
   tab.click("Stop crossing")
-  wait(200ms)
+  wait_for_brood()
   expect offers_mutations(tab) and formulas(tab) == frond and tab.is_disabled("Undo")
 }
 
@@ -57,10 +57,10 @@ test "a lock leaves fewer hybrids, and a reload keeps the lock but forgets the m
   tab = open_page()
   cross_with(tab, "Crozier")
   tab.click("Lock frame 1")
-  wait(200ms)
+  wait_for_brood()
   expect sifted(tab).starts_with("Measured 7:") and offered(tab).sorted() == [37, 37, 50, 51, 72]
   tab.click("Breed again")
-  wait(200ms)
+  wait_for_brood()
   expect offered(tab).sorted() == [37, 37, 50, 51, 72]
   tab.reload()
   wait(1s)
@@ -87,7 +87,7 @@ test "a favorite pairs whatever its order, and stays the mate when it's no longe
   expect mate_name(tab) == name and two_showings(tab) == crozier_hybrids
 
   for target in [css(".favorite"), "Favorite", "Frond"] { tab.click(target) }
-  wait(200ms)
+  wait_for_brood()
   expect tab.count(css(".favorite")) == 0
   expect mate_name(tab) == name and two_showings(tab) == crozier_hybrids
 }
@@ -100,7 +100,7 @@ test "frames that both ferns have make no more hybrids" {
   cross_with_last_favorite(tab)
   expect sifted(tab) == "Measured 14: 0 too dusty, 0 in range, 14 too solid."
   tab.type("Most coverage", "100")
-  wait(200ms)
+  wait_for_brood()
   expect Set.of(tab.texts(css(".marks b"))) == Set.of<Text>(["1", "2", "3", "4"])
 }
 
@@ -108,15 +108,10 @@ test "frames that both ferns have make no more hybrids" {
 fn pick(tab: BrowserTab, percent: Int) -> List<Text> {
   if not offered(tab).has(percent) { press(tab, ["Breed again"]) }
   index = offered(tab).find(percent) else panic("no hybrid has that percent")
-  marks = tab.texts(css(".offer:nth-child({index + 1}) .marks b"))
+  marks = tab.texts(css("{tile(index + 1)} .marks b"))
   tab.click("Hybrid {index + 1}")
-  wait(200ms)
+  wait_for_brood()
   marks
-}
-
-fn press(tab: BrowserTab, labels: [Str]) {
-  for label in labels { tab.click(label) }
-  wait(200ms)
 }
 
 test "a pick ends the crossing, Undo brings back the fern and the mate, and Redo ends it again" {
@@ -142,14 +137,15 @@ test "the mate's spare frame can join a fern whose frames are all locked" {
   tab = open_page()
   cross_with(tab, "Dendrite")
   expect sifted(tab) == "Measured 30: 3 too dusty, 17 in range, 10 too solid."
-  press(tab, ["Lock frame 1", "Lock frame 2", "Lock frame 3", "Lock frame 4"])
+  for number in 1..=4 { tab.click("Lock frame {number}") }
+  wait_for_brood()
   expect sifted(tab) == "Measured 1: 0 too dusty, 0 in range, 1 too solid."
   expect tab.is_visible("No hybrid is in your range. Widen it, or try another mate.")
   expect tab.is_visible("Offer 20% to 80%") and tab.count(css(".offer")) == 0
 
   locked = specimen_in(tab).fern.parts
   tab.type("Most coverage", "100")
-  wait(200ms)
+  wait_for_brood()
   expect offered(tab) == [92]
   expect tab.attribute("Hybrid 1", "aria-description")
     == "It's 92% solid. Only the mate has frame 5."
@@ -190,7 +186,7 @@ test "after a change, the mate stays, and the old hybrids are dimmed and can't b
     saved = tab.stored(:session, "tab_specimen")
     expect tab.attribute("Hybrid 1", "aria-disabled") == "true" and sifted(tab) == "Measuring…"
     tab.press_in("Hybrid 1", "enter")
-    wait(200ms)
+    wait_for_brood()
     expect tab.stored(:session, "tab_specimen") == saved
     expect tab.attribute("Hybrid 1", "aria-disabled") == "false"
     expect mate_name(tab) == if change == :mate { "Plume" } else { "Crozier" }
@@ -212,24 +208,20 @@ test "a mate can be chosen and given up from the keyboard, which keeps its place
 
   cross_with(tab, "Crozier")
   tab.press_in("Hybrid 2", "enter")
-  wait(200ms)
+  wait_for_brood()
   expect offers_mutations(tab) and tab.is_focused("Mutation 2")
 }
 
 test "a mate can be chosen by touch on a phone, and everything fits" {
   set_time_limit(120s)
-  tab = open_blank_tab()
-  tab.add_touch_screen()
-  tab.resize(340, 700)
-  tab.visit("/")
-  tab.set_frame_rate(10)
+  tab = open_on_phone(340, 700)
   save_favorites(tab, 20)
   tab.tap("Cross with…")
   box = tab.bounding_box(role(:dialog))
   expect box.x >= 0.0 and box.x + box.width <= 340.0 and box.y + box.height <= 700.0
   expect not tab.overflows_horizontally(role(:dialog))
   tab.tap(last_favorite)
-  wait(200ms)
+  wait_for_brood()
   expect offered(tab).size == 9 and not tab.overflows_horizontally(css("html"))
   tab.tap("Stop crossing")
   expect mate_name(tab) is none

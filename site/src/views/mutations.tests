@@ -1,5 +1,5 @@
 import test_tabs { css, wait }
-import ../driving { chip_samples, cross_with, formulas, offered, open_page }
+import ../driving { chip_samples, cross_with, formulas, offered, open_page, tile }
 import ../rules/judged { ragged_blot, upright_bar }
 
 with test_tabs
@@ -130,13 +130,13 @@ test "a blot's mutations aren't offered until the range is widened for blobs" {
 test "a mutation's picture is of the fern that picking it gives" {
   set_time_limit(120s)
   tab = open_page()
-  promised = chip_samples(tab, ".offer:nth-child(4)")
+  promised = chip_samples(tab, tile(4))
   expect promised.any(red => red < 100) and promised.any(red => red > 200)
   tab.click("Mutation 4")
   tab.click("Favorite")
   wait(1s)
   expect chip_samples(tab, ".favorite") == promised
-  expect chip_samples(tab, ".offer:nth-child(4)") != promised
+  expect chip_samples(tab, tile(4)) != promised
 }
 
 test "a hybrid's picture is of the fern that picking it gives, in my mineral, and the mate's is its own" {
@@ -147,7 +147,7 @@ test "a hybrid's picture is of the fern that picking it gives, in my mineral, an
   tab.click("Breed again")
   wait(1s)
   expect chip_samples(tab, "#mate") == chip_samples(tab, ".starters .tile:nth-child(5)")
-  promised = chip_samples(tab, ".offer:nth-child(1)")
+  promised = chip_samples(tab, tile(1))
   expect promised.any(red => red < 100) and promised.any(red => red > 200)
   tab.click("Hybrid 1")
   tab.click("Favorite")

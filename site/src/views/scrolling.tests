@@ -1,25 +1,15 @@
 import random
-import test_tabs { BrowserTab, css, open_blank_tab, wait }
-import ../driving { cross_with, formulas, offered }
+import test_tabs { BrowserTab, css, wait }
+import ../driving { cross_with, formulas, offered, open_on_phone, wait_for_brood }
 import ../rules/dial { Dial }
 
 with test_tabs
 
 const slider = css("[aria-label='Coverage to offer']")
 
-fn open_on_phone() -> BrowserTab {
-  tab = open_blank_tab()
-  tab.add_touch_screen()
-  tab.resize(390, 800)
-  tab.visit("/")
-  tab.set_frame_rate(10)
-  wait(1s)
-  tab
-}
-
-fn press(tab: BrowserTab, label: Str) {
+fn tap_and_wait(tab: BrowserTab, label: Str) {
   tab.tap(label)
-  wait(300ms)
+  wait_for_brood()
 }
 
 fn scroll_to_middle(tab: BrowserTab, target: Str) {
@@ -33,11 +23,11 @@ fn range_in(tab: BrowserTab) -> List<Text> {
 
 test "a scroll from the coverage slider leaves the range, both broods and the look back" {
   set_time_limit(120s)
-  tab = open_on_phone()
+  tab = open_on_phone(390, 800)
   first = offered(tab)
-  press(tab, "Breed again")
+  tap_and_wait(tab, "Breed again")
   newer = offered(tab)
-  press(tab, "Last brood")
+  tap_and_wait(tab, "Last brood")
 
   // These are just right of its middle, its two ends and its two thumbs.
   for share in [0.55, 0.01, 0.99, 0.2, 0.8] {
@@ -54,13 +44,13 @@ test "a scroll from the coverage slider leaves the range, both broods and the lo
     expect tab.count(css(".offer[aria-disabled=false]")) == 9
   }
 
-  press(tab, "Last brood")
+  tap_and_wait(tab, "Last brood")
   expect offered(tab) == newer
 }
 
 test "a tap or a sideways drag on the coverage slider sets the range" {
   set_time_limit(120s)
-  tab = open_on_phone()
+  tab = open_on_phone(390, 800)
   scroll_to_middle(tab, slider)
   box = tab.bounding_box(slider)
   tab.finger_down(slider, box.width * 0.55, box.height / 2.0)
@@ -101,10 +91,10 @@ const swipes: List<List<(F64, F64)>> = [
 
 test "a touch on any slider that scrolls or is interrupted changes no fern, range or brood" {
   set_time_limit(5m)
-  (tab, has_mate) = (open_on_phone(), each(false, true))
+  (tab, has_mate) = (open_on_phone(390, 800), each(false, true))
   if has_mate { cross_with(tab, "Crozier") }
-  press(tab, "Breed again")
-  if not has_mate { press(tab, "Last brood") }
+  tap_and_wait(tab, "Breed again")
+  if not has_mate { tap_and_wait(tab, "Last brood") }
   before = work_and_broods(tab)
   var rng = random.new(if has_mate { 1 } else { 0 })
 

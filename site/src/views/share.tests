@@ -1,16 +1,10 @@
-import test_tabs { BrowserTab, wait }
-import ../driving { formulas, open_page }
+import test_tabs { wait }
+import ../driving { copied_code, formulas, open_page }
 import ../rules/judged { twig }
 
 with test_tabs
 
 const warning = "That link's fern is damaged, so it wasn't opened."
-
-fn copied_code(tab: BrowserTab) -> Text {
-  tab.click("Copy link")
-  (_, some(code)) = (tab.copied() else "").cut_text("?fern=") else panic("no link was copied")
-  code
-}
 
 test "a link opens the same specimen, and Undo brings back the work that it replaced" {
   set_time_limit(120s)
@@ -18,14 +12,13 @@ test "a link opens the same specimen, and Undo brings back the work that it repl
   tab.click("Crozier")
   tab.click("Malachite")
   crozier = formulas(tab)
-  tab.click("Copy link")
+  code = copied_code(tab)
   expect tab.is_visible("Copied a link to this fern.")
-  (_, some(query)) = (tab.copied() else "").cut('?') else panic("no link was copied")
   tab.click("Moss")
   tab.click("Iron")
   moss = formulas(tab)
 
-  tab.visit("/?{query}")
+  tab.visit("/?fern={code}")
   wait(10ms)
   expect formulas(tab) == crozier and tab.attribute("Malachite", "aria-pressed") == "true"
   expect tab.address() == "/"
