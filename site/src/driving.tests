@@ -5,7 +5,6 @@ import ./picture/specimen { Specimen }
 import ./rules/starters { Starter }
 
 pub const stain = css("#stain")
-pub const overlay = css("#frames")
 pub const unread_notice = "A favorite couldn't be read, so it's been left out."
 
 pub fn open_page(address: Str = "/") -> BrowserTab {
@@ -54,13 +53,6 @@ pub fn corners(tab: BrowserTab, number: Int) -> List<(F64, F64)> {
       point.split(',').list().filter_map(it => it.to_float()) else panic("that isn't a point")
     (x, y)
   })
-}
-
-// Presses on a piece of the overlay and moves to (x, y), without letting go.
-pub fn pull(tab: BrowserTab, piece: Str, x: F64, y: F64) {
-  tab.hover(css(piece))
-  tab.pointer_down()
-  tab.point_at(overlay, x, y)
 }
 
 // The selected frame's six numbers, as the panel shows them.

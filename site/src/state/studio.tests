@@ -1,9 +1,10 @@
 import random
 import test_tabs { BrowserTab, css, wait }
 import ../driving {
-  choose_mate, copied_code, cross_with, formulas, mate_name, next_visit_in, open_page, overlay,
-  pull, specimen_in, work_in,
+  choose_mate, copied_code, cross_with, formulas, mate_name, next_visit_in, open_page, specimen_in,
+  work_in,
 }
+import ../pointing { Pointer, Spot, along, middle_of, pull }
 import ../rules/dial { Dial }
 import ../rules/judged { open_spiral, twig }
 
@@ -127,38 +128,16 @@ test "whatever the tabs do, each keeps its own work, and a new one gets the last
   expect work_in(open_page()) == changes.last()?.to.work
 }
 
-const handles: List<Text> = [
-  css(".handles .tag"), css(".grip-knob"), css(".grip-top"), css(".grip-side"),
-]
+const handles: List<Text> = [".handles .tag", ".grip-knob", ".grip-top", ".grip-side"]
 
-data Spot { target: Text, x: F64, y: F64 }
-
-// Where to press a slider or a piece of the overlay, and two spots to slide it to.
+// Where to press a slider or a handle, and two spots to slide it to.
 fn path_on(tab: BrowserTab, control: Str) -> List<Spot> {
-  box = tab.bounding_box(control)
   if not handles.has(control) {
-    return [0.6, 0.8, 0.9].map(it => Spot {
-      target: control,
-      x: box.width * it,
-      y: box.height / 2.0,
-    })
+    return [0.6, 0.8, 0.9].map(share => along(tab, control, share))
   }
 
-  stage = tab.bounding_box(overlay)
-  x = (box.x + box.width / 2.0 - stage.x) * 1000.0 / stage.width
-  y = (box.y + box.height / 2.0 - stage.y) * 1000.0 / stage.height
-  [0.0, 40.0, 60.0].map(it => Spot { target: overlay, x: x + it, y })
-}
-
-fn press_at(tab: BrowserTab, spot: Spot, is_finger: Bool) {
-  if is_finger { return tab.finger_down(spot.target, spot.x, spot.y) }
-  tab.point_at(spot.target, spot.x, spot.y)
-  tab.pointer_down()
-}
-
-fn move_to(tab: BrowserTab, spot: Spot, is_finger: Bool) {
-  Spot { target, x, y } = spot
-  if is_finger { tab.finger_move(target, x, y) } else { tab.point_at(target, x, y) }
+  start = middle_of(tab, control)
+  [0.0, 23.0, 34.0].map(across => start.moved(across, 0.0))
 }
 
 test "a touch on any control is kept if it's lifted, dropped if it's interrupted, and never hangs" {
@@ -167,8 +146,8 @@ test "a touch on any control is kept if it's lifted, dropped if it's interrupted
   (frond, its_code) = (formulas(tab), copied_code(tab))
   for control in Dial.all.map(dial => "{dial.label}") + handles {
     path = path_on(tab, control)
-    press_at(tab, path[0], true)
-    move_to(tab, path[1], true)
+    Pointer.finger.press_at(tab, path[0])
+    Pointer.finger.move_to(tab, path[1])
     dragged = formulas(tab)
     expect dragged != frond
     if is_lifted { tab.finger_up() } else { tab.cancel_touch() }
@@ -196,17 +175,17 @@ const ways_out: List<List<Text>> = [
 
 test "once a drag of any control is taken back, it changes nothing until it's let go" {
   set_time_limit(5m)
-  (tab, is_finger) = (open_page(), each(true, false))
+  (tab, pointer) = (open_page(), each(Pointer.all))
   frond = panel(tab)
   for index, control in Dial.all.map(dial => "{dial.label}") + handles {
     path = path_on(tab, control)
-    press_at(tab, path[0], is_finger)
-    move_to(tab, path[1], is_finger)
+    pointer.press_at(tab, path[0])
+    pointer.move_to(tab, path[1])
     for key in ways_out[index % ways_out.size] { tab.press(key) }
     expect panel(tab) == frond
-    move_to(tab, path[2], is_finger)
+    pointer.move_to(tab, path[2])
     expect panel(tab) == frond
-    if is_finger { tab.finger_up() } else { tab.pointer_up() }
+    pointer.let_go(tab)
     wait(500ms)
     expect panel(tab) == frond and tab.is_disabled("Undo")
     expect tab.has_text(css("#sifted"), "Measured")

@@ -1,5 +1,6 @@
 import test_tabs { css, wait }
-import ../driving { corners, open_page, overlay, pull, stain_samples }
+import ../driving { corners, open_page, stain_samples }
+import ../pointing { overlay, pull }
 
 with test_tabs
 

@@ -1,6 +1,7 @@
 import random
 import test_tabs { BrowserTab, css, wait }
 import ../driving { cross_with, formulas, offered, open_on_phone, wait_for_brood }
+import ../pointing { Pointer, along }
 import ../rules/dial { Dial }
 
 with test_tabs
@@ -32,10 +33,10 @@ test "a scroll from the coverage slider leaves the range, both broods and the lo
   // These are just right of its middle, its two ends and its two thumbs.
   for share in [0.55, 0.01, 0.99, 0.2, 0.8] {
     scroll_to_middle(tab, slider)
-    box = tab.bounding_box(slider)
-    tab.finger_down(slider, box.width * share, box.height / 2.0)
+    (box, start) = (tab.bounding_box(slider), along(tab, slider, share))
+    Pointer.finger.press_at(tab, start)
     wait(100ms)
-    tab.finger_move(slider, box.width * share, box.height / 2.0 + 200.0)
+    Pointer.finger.move_to(tab, start.moved(0.0, 200.0))
     tab.finger_up()
     wait(300ms)
     expect tab.bounding_box(slider).y > box.y + 100.0
@@ -52,15 +53,14 @@ test "a tap or a sideways drag on the coverage slider sets the range" {
   set_time_limit(120s)
   tab = open_on_phone(390, 800)
   scroll_to_middle(tab, slider)
-  box = tab.bounding_box(slider)
-  tab.finger_down(slider, box.width * 0.55, box.height / 2.0)
+  Pointer.finger.press_at(tab, along(tab, slider, 0.55))
   tab.finger_up()
   wait(300ms)
   expect range_in(tab) == ["Offer 20% to 53%", "20", "53"]
   expect offered(tab).size == 9 and offered(tab).all(percent => 20 <= percent <= 53)
 
-  tab.finger_down(slider, box.width * 0.2, box.height / 2.0)
-  tab.finger_move(slider, box.width * 0.4, box.height / 2.0)
+  Pointer.finger.press_at(tab, along(tab, slider, 0.2))
+  Pointer.finger.move_to(tab, along(tab, slider, 0.4))
   expect range_in(tab) == ["Offer 41% to 53%", "41", "53"]
   tab.finger_up()
   wait(300ms)
@@ -101,11 +101,10 @@ test "a touch on any slider that scrolls or is interrupted changes no fern, rang
   for swipe in swipes {
     for control in [slider, "{Dial.all[rng.below(Dial.all.size)].label}"] {
       scroll_to_middle(tab, control)
-      box = tab.bounding_box(control)
-      (x, y) = (box.width * (0.05 + 0.9 * rng.float()), box.height / 2.0)
-      tab.finger_down(control, x, y)
-      way = if box.x + x < 195.0 { 1.0 } else { -1.0 }
-      for (across, down) in swipe { tab.finger_move(control, x + way * across, y + down) }
+      (box, start) = (tab.bounding_box(control), along(tab, control, 0.05 + 0.9 * rng.float()))
+      Pointer.finger.press_at(tab, start)
+      way = if box.x + start.x < 195.0 { 1.0 } else { -1.0 }
+      for (across, down) in swipe { Pointer.finger.move_to(tab, start.moved(way * across, down)) }
 
       // It rests for long enough that a new brood could come.
       wait(300ms)
