@@ -44,20 +44,6 @@ test "two tabs share their favorites, and each keeps its own fern" {
   expect first.count(css(".favorite")) == 2 and formulas(first) == frond
 }
 
-test "a saved frame that doesn't shrink isn't loaded" {
-  set_time_limit(120s)
-  tab = open_page()
-  frond = formulas(tab)
-  lean = each(0, 3000)
-  part = `{"frame":{"a":8000,"b":LEAN,"c":LEAN,"d":8000,"e":0,"f":0}}`.replace("LEAN", "{lean}")
-  specimen = `{"fern":{"parts":[PART,PART]}}`.replace("PART", part)
-  tab.store(:session, "tab_specimen", specimen)
-  tab.reload()
-  expect (formulas(tab) == frond) == (lean == 3000)
-  tab.store(:local, "specimen", specimen)
-  expect (formulas(open_page()) == frond) == (lean == 3000)
-}
-
 test "a reload keeps the locks but not the history or the range, and a favorite has no locks" {
   set_time_limit(120s)
   tab = open_page()

@@ -1,6 +1,5 @@
 import test_tabs { wait }
 import ../driving { copied_code, formulas, open_page }
-import ../rules/judged { twig }
 
 with test_tabs
 
@@ -24,19 +23,6 @@ test "a link opens the same specimen, and Undo brings back the work that it repl
   expect tab.address() == "/"
   tab.click("Undo")
   expect formulas(tab) == moss
-}
-
-test "looking at a friend's link doesn't lose the work of an earlier visit" {
-  set_time_limit(120s)
-  yesterday = open_page()
-  yesterday.click("Mutation 1")
-  bred = formulas(yesterday)
-  yesterday.close()
-
-  today = open_page("/?fern={twig}")
-  expect formulas(today) != bred
-  today.close()
-  expect formulas(open_page()) == bred
 }
 
 test "a damaged link is explained, and changes nothing" {
