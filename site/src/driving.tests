@@ -132,3 +132,8 @@ pub fn chip_samples(tab: BrowserTab, holder: Str) -> List<Int> {
   pixel = tab.bounding_box(chip).width / 240.0
   List.filled_by(8, i => tab.color_at(chip, (50.5 + 20.0 * F64(i)) * pixel, 120.5 * pixel).r)
 }
+
+// The range as it's written out, and then where its thumbs are.
+pub fn range_in(tab: BrowserTab) -> List<Text> {
+  tab.texts(css(".scale strong")) + [tab.value("Least coverage"), tab.value("Most coverage")]
+}

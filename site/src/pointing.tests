@@ -2,6 +2,7 @@
 import test_tabs { BrowserTab, css }
 
 pub const overlay = css("#frames")
+pub const range_slider = css("[aria-label='Coverage to offer']")
 
 pub type Pointer = mouse | finger
 
@@ -62,4 +63,8 @@ pub fn pull(tab: BrowserTab, piece: Str, x: F64, y: F64) {
   tab.hover(css(piece))
   tab.pointer_down()
   tab.point_at(overlay, x, y)
+}
+
+pub fn scroll_to_middle(tab: BrowserTab, target: Str) {
+  tab.scroll_by(css("html"), 0.0, tab.bounding_box(target).y - 400.0)
 }

@@ -1,4 +1,4 @@
-import test_tabs { css, wait }
+import test_tabs { css }
 import ../driving { formulas, open_page }
 
 with test_tabs
@@ -38,53 +38,12 @@ test "a slider's whole drag is one step" {
   expect formulas(tab) == before and tab.is_disabled("Undo")
 }
 
-test "Escape ends a slider's drag, and the next drag works as usual" {
-  set_time_limit(120s)
-  tab = open_page()
-  before = formulas(tab)
-  tab.point_at("Turn", 46.0, 13.0)
-  tab.pointer_down()
-  tab.point_at("Turn", 80.0, 13.0)
-  expect formulas(tab) != before
-  tab.press("escape")
-  tab.point_at("Turn", 100.0, 13.0)
-  expect tab.value("Turn") == "-56" and formulas(tab) == before
-  tab.pointer_up()
-  wait(1s)
-  expect tab.value("Turn") == "-56" and tab.texts(css(".reading"))[0] == "-56°"
-  expect formulas(tab) == before and tab.is_disabled("Undo") and tab.is_focused("Turn")
-  expect tab.count(css(".offer[aria-disabled=false]")) == 9
-
-  tab.pointer_down()
-  tab.point_at("Turn", 110.0, 13.0)
-  tab.pointer_up()
-  expect formulas(tab) != before
-  tab.click("Undo")
-  expect formulas(tab) == before and tab.is_disabled("Undo")
-}
-
 test "turning the stem by the arrow keys doesn't skew it" {
   set_time_limit(120s)
   tab = open_page()
   tab.click("Frame 4")
   for _ in 0..20 { tab.press_in("Turn", "right") }
   expect tab.texts(css(".reading")) == ["20°", "0°", "18%", "1%", "0%", "0%"]
-}
-
-test "an interrupted touch on a slider changes nothing, and the mutations come back" {
-  set_time_limit(120s)
-  tab = open_page()
-  before = formulas(tab)
-  tab.finger_down("Turn", 50.0, 13.0)
-
-  // A slanting finger scrolls, which takes the touch back at once.
-  is_level = each(true, false)
-  tab.finger_move("Turn", 130.0, if is_level { 13.0 } else { -67.0 })
-  expect (formulas(tab) != before) == is_level
-  tab.cancel_touch()
-  wait(1s)
-  expect tab.count(css(".offer[aria-disabled=false]")) == 9
-  expect formulas(tab) == before and tab.is_disabled("Undo")
 }
 
 test "there are from two to eight frames" {

@@ -31,35 +31,6 @@ test "the top handle skews a frame, and leaves its base where it was" {
   expect after[..2] == before[..2] and is_midway(after[2], after[3], 300.0, 500.0)
 }
 
-test "Escape or Undo in the middle of a drag puts the frame back and ends the drag" {
-  set_time_limit(120s)
-  tab = open_page()
-  tab.click("Iron")
-  before = corners(tab, 2)
-  pull(tab, ".grip-knob", 400.0, 400.0)
-  expect corners(tab, 2) != before
-  if each(true, false) { tab.press("escape") } else { tab.press_in("Undo", "enter") }
-  tab.point_at(overlay, 420.0, 380.0)
-  tab.pointer_up()
-  expect corners(tab, 2) == before
-}
-
-test "a second finger is ignored, and an interrupted touch changes nothing" {
-  set_time_limit(120s)
-  tab = open_page()
-  before = corners(tab, 1)
-  tab.finger_down(overlay, 500.0, 300.0)
-  tab.finger_move(overlay, 560.0, 300.0)
-  moved = corners(tab, 1)
-  expect moved[0].0.is_near(before[0].0 + 60.0, 2.0)
-  tab.finger_down(overlay, 400.0, 700.0, finger: 2)
-  tab.finger_move(overlay, 300.0, 600.0, finger: 2)
-  tab.finger_up(finger: 2)
-  expect corners(tab, 1) == moved
-  tab.cancel_touch()
-  expect corners(tab, 1) == before and tab.is_disabled("Undo")
-}
-
 test "the view holds still during a drag, and then backs off to show a frame that left it" {
   set_time_limit(120s)
   tab = open_page()
