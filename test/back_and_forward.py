@@ -4,7 +4,7 @@ changes the next visit's. A page test can't show this, since its browser keeps n
 
 import random
 
-from chromium import open_tab
+from ferns import open_tab
 
 A = "?fern=106_manganese_8636.2153.-2153.8636.0.2000_691.-2923.1553.1302.0.1600_-402.1902.1236.618.0.800_100.0.0.2200.0.0"
 B = "?fern=112_manganese_5481.-2603.2440.5847.0.3600_4692.3644.-3409.5016.0.3000_-1578.-3415.-3236.1666.0.1200_300.0.0.4200.0.0"
@@ -40,7 +40,7 @@ def travel(tab, by):
 
 def press(tab, label):
     if label.startswith("Mutation"):
-        tab.wait_for("all('.offer[aria-disabled=false]').length == 9")
+        tab.wait_for_offers()
     tab.click(label)
     return tab.run(STONE)
 
@@ -54,7 +54,7 @@ def next_visit(tab):
 
 def wander(tab, rng):
     """Takes steps at random, and returns how often the browser brought back a page that it kept."""
-    tab.open_page([])
+    tab.open_page()
     stone, is_link = press(tab, "Mutation 1"), False
     saved = tab.run("localStorage.specimen")
     pages, place, last_place, returns = {}, 0, 0, 0
@@ -90,7 +90,7 @@ def wander(tab, rng):
 
 with open_tab(lets_browser_keep=True) as tab:
     for changes_the_link in [False, True]:
-        tab.open_page([])
+        tab.open_page()
         mine = last_changed = press(tab, "Mutation 1")
         assert follow(tab, A) != mine
         if changes_the_link:

@@ -1,6 +1,6 @@
-"""Opens the built site in Chromium, for what a page test can't show: real workers.
+"""Serves the built site and drives a tab of Chromium. It knows nothing of what the page shows.
 
-This isn't a script itself. The scripts beside it import it.
+This isn't a script itself. The scripts beside it use it through ferns.py.
 """
 
 import contextlib
@@ -21,24 +21,10 @@ import time
 # Nothing should take this many seconds, even on a busy machine.
 PATIENCE = 90
 
-# Notes each picture as it's put on a canvas.
-RECORDER = """
-window.painted = [];
-const put = CanvasRenderingContext2D.prototype.putImageData;
-CanvasRenderingContext2D.prototype.putImageData = function (...args) {
-  painted.push({ canvas: this.canvas, width: this.canvas.width, ms: performance.now() });
-  put.apply(this, args);
-};
-window.all = selector => [...document.querySelectorAll(selector)];
-window.button = label => all("button").find(it => (it.ariaLabel ?? it.textContent.trim()) == label);
-window.hasPicture = canvas => painted.some(it => it.canvas == canvas);
-window.isSharp = it => it.canvas.id == "stain" && it.width > 1000;
-"""
-
 
 class Files(http.server.SimpleHTTPRequestHandler):
     def do_GET(self):
-        if self.server.refuses_worker and "worker" in self.path:
+        if any(word in self.path for word in self.server.refused):
             return self.send_error(503)
         super().do_GET()
 
@@ -58,7 +44,6 @@ class Tab:
         target = self.call("Target.createTarget", url="about:blank")
         self.session = self.call("Target.attachToTarget", flatten=True, **target)
         self.call("Page.enable")
-        self.call("Page.addScriptToEvaluateOnNewDocument", source=RECORDER)
         self.resize(1280, 800)
 
     def call(self, method, **params):
@@ -104,50 +89,34 @@ class Tab:
         size = {"width": width, "height": height, "deviceScaleFactor": 1, "mobile": False}
         self.call("Emulation.setDeviceMetricsOverride", **size)
 
+    def refuse_files(self, *words):
+        """From now on, the server refuses just the files that have one of these in their paths."""
+        self.server.refused = words
+
+    def middle_of(self, element):
+        """Returns the whole pixel that's nearest to the middle of what this script finds."""
+        box = self.run(f"{element}.getBoundingClientRect().toJSON()")
+        return round(box["x"] + box["width"] / 2), round(box["y"] + box["height"] / 2)
+
+    def click_on(self, element, count=1):
+        """Clicks with the mouse. `count` is 2 for the second click of a double click."""
+        x, y = self.middle_of(element)
+        for kind in ["mousePressed", "mouseReleased"]:
+            self.call("Input.dispatchMouseEvent", type=kind, button="left", clickCount=count, x=x, y=y)
+
+    def press_enter_on(self, element):
+        self.run(f"{element}.focus()")
+        for kind in ["keyDown", "keyUp"]:
+            self.call("Input.dispatchKeyEvent", type=kind, key="Enter", text="\r")
+
     def visit(self, path, query=""):
         url = f"http://127.0.0.1:{self.server.server_port}{path}{query}"
         self.navigate("Page.navigate", url=url)
         self.wait_for(f"location.pathname == '{path}' && document.readyState == 'complete'")
 
-    def open_page(self, favorites):
-        """Makes a first visit, but for these favorites."""
-        self.visit("/icon.svg")
-        self.run("localStorage.clear(); sessionStorage.clear()")
-        self.run(f"localStorage.favorites = {json.dumps(json.dumps(favorites))}")
-        self.visit("/")
-        self.wait_for("painted.length > 0")
-
-    def click(self, label):
-        """Returns the time on the page's clock."""
-        return self.run(f"button('{label}').click(); performance.now()")
-
-    def open_chooser(self):
-        """Returns the time on the page's clock."""
-        start = self.click("Cross with…")
-        self.wait_for("all('dialog[open]').length == 1")
-        return start
-
-    def choose_last_mate(self):
-        """Returns the time on the page's clock."""
-        return self.run("all('.candidate').at(-1).click(); performance.now()")
-
-
-def favorite(number):
-    """Frond's first three frames, with the second at its own height for each number."""
-    return specimen([
-        (8289, 440, -434, 8388, 0, 1700),
-        (1622, -3233, 2404, 2181, 0, 2000 + number),
-        (-1400, 3551, 2425, 2050, 0, 900),
-    ])
-
-
-def specimen(frames):
-    parts = [{"frame": dict(zip("abcdef", frame)), "is_locked": False} for frame in frames]
-    return {"fern": {"parts": parts}, "mineral": "iron"}
-
 
 @contextlib.contextmanager
-def open_tab(lets_browser_keep=False):
+def open_tab(tab_class=Tab, lets_browser_keep=False):
     """An ordinary static server lets the browser keep its files, and whole pages for Back."""
     names = [os.environ.get("CHROME"), os.environ.get("CHROME_PATH"), "chromium", "google-chrome"]
     program = next(filter(None, (name and shutil.which(name) for name in names)), None)
@@ -158,7 +127,7 @@ def open_tab(lets_browser_keep=False):
 
     files = functools.partial(Files, directory=os.environ["SITE"])
     server = http.server.ThreadingHTTPServer(("127.0.0.1", 0), files)
-    server.refuses_worker, server.lets_browser_keep = False, lets_browser_keep
+    server.refused, server.lets_browser_keep = [], lets_browser_keep
     (its_input, commands), (replies, its_output) = os.pipe(), os.pipe()
 
     # Chromium takes commands on descriptor 3, and replies on 4.
@@ -180,7 +149,7 @@ def open_tab(lets_browser_keep=False):
         os.close(its_output)
         threading.Thread(target=server.serve_forever, daemon=True).start()
         try:
-            yield Tab(server, os.fdopen(commands, "wb"), replies)
+            yield tab_class(server, os.fdopen(commands, "wb"), replies)
         finally:
             os.killpg(browser.pid, signal.SIGKILL)
             browser.wait()

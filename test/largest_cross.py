@@ -2,16 +2,7 @@
 """Two ferns of eight frames have 254 hybrids. The page answers while they're measured, and Breed
 again reaches every one."""
 
-import json
-
-from chromium import open_tab, specimen
-
-
-def fern(size):
-    """Eight frames that all differ, from each other and from those of another size."""
-    roots = [(2500 * (i % 3), 2500 * (i // 3)) for i in range(8)]
-    return specimen([(size, 300 * i, -300 * i, size, *root) for i, root in enumerate(roots)])
-
+from ferns import eight_frames, open_tab
 
 # Notes how long the page goes without running a timer, for as long as it's measuring.
 WATCH = """
@@ -27,9 +18,7 @@ const timer = setInterval(() => {
 MARKS = "all('.offer .marks').map(it => it.textContent)"
 
 with open_tab() as tab:
-    tab.open_page([fern(2400)])
-    tab.run(f"sessionStorage.tab_specimen = {json.dumps(json.dumps(fern(3200)))}")
-    tab.visit("/")
+    tab.open_page([eight_frames(2400)], on_stone=eight_frames(3200))
     tab.wait_for("all('#sifted')[0]?.textContent.startsWith('Measured')")
     tab.open_chooser()
     tab.run(WATCH)

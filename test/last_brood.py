@@ -2,24 +2,19 @@
 """With eight frames and 400 favorites, each brood comes back with the very same pictures, however
 fast the two are swapped."""
 
-import json
+from ferns import eight_frames, favorite, open_tab
 
-from chromium import favorite, open_tab, specimen
-
-FERN = specimen([(3200, 300 * i, -300 * i, 3200, 2500 * (i % 3), 2500 * (i // 3)) for i in range(8)])
 TILES = "all('.offer').map(it => [it.textContent, it.querySelector('canvas').toDataURL()])"
 
 
 def tiles(tab):
-    tab.wait_for("""all('.offer[aria-disabled=false]').length == 9
-      && all('.offer canvas').every(hasPicture)""")
+    tab.wait_for_offers()
+    tab.wait_for_pictures(".offer canvas")
     return tab.run(TILES)
 
 
 with open_tab() as tab:
-    tab.open_page([favorite(number) for number in range(400)])
-    tab.run(f"sessionStorage.tab_specimen = {json.dumps(json.dumps(FERN))}")
-    tab.visit("/")
+    tab.open_page([favorite(number) for number in range(400)], on_stone=eight_frames(3200))
     first = tiles(tab)
     tab.click("Breed again")
     second = tiles(tab)

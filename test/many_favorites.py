@@ -4,7 +4,7 @@
 A busy machine is slower at everything, so this checks the pictures' order, and only prints times.
 """
 
-from chromium import favorite, open_tab, specimen
+from ferns import favorite, open_tab, specimen
 
 FAVORITES = [favorite(number) for number in range(400)]
 CROZIER = specimen([
@@ -42,7 +42,7 @@ def expect_first(tab, what, canvases, start=0, stragglers=0):
 
 
 def expect_others_first(tab, when, start=0):
-    tab.wait_for("all('.offer[aria-disabled=false]').length == 9")
+    tab.wait_for_offers()
     tab.wait_for("all('#stain')[0].width > 1000")
     expect_first(tab, f"{when}, the mutations", "all('.offer canvas')", start)
     expect_first(tab, f"{when}, the stone and the starters too", OTHERS, start)
@@ -55,7 +55,7 @@ def expect_others_first(tab, when, start=0):
 
 def cross_with_the_last(tab, favorites):
     tab.open_page(favorites)
-    tab.wait_for("all('.offer[aria-disabled=false]').length == 9")
+    tab.wait_for_offers()
     tab.run("all('.favorite').at(-1).scrollIntoView()")
     stone = tab.run("all('#stone')[0].getBoundingClientRect().toJSON()")
     assert 0 <= stone["top"] and stone["bottom"] <= tab.run("innerHeight")
@@ -67,11 +67,11 @@ def cross_with_the_last(tab, favorites):
     print(f"{when}, its picture: {tab.run('performance.now()') - start:.0f} ms")
 
     start = tab.choose_last_mate()
-    tab.wait_for("all('[aria-label^=Hybrid][aria-disabled=false]').length == 9")
+    tab.wait_for_offers("Hybrid")
     expect_first(tab, f"{when}, the hybrids", "all('.offer canvas, #mate canvas')", start)
 
     tab.click("Stop crossing")
-    tab.wait_for("all('[aria-label^=Mutation][aria-disabled=false]').length == 9")
+    tab.wait_for_offers("Mutation")
     assert tab.run("all('.segmented :enabled').length == 3 && all('[aria-label=Undo]')[0].disabled")
 
 
@@ -81,7 +81,7 @@ with open_tab() as tab:
     cross_with_the_last(tab, FAVORITES[1:] + [CROZIER])
 
     tab.resize(1280, 800)
-    tab.open_page([])
+    tab.open_page()
     expect_others_first(tab, "opening with none")
 
     # The tall window has over a hundred favorites in sight.
@@ -101,7 +101,7 @@ with open_tab() as tab:
             expect_first(tab, f"scrolling to favorite {index + 1}", IN_SIGHT, start, AT_A_TIME)
 
     # Those that are out of sight follow.
-    tab.wait_for("all('.favorite canvas').every(hasPicture)")
+    tab.wait_for_pictures(".favorite canvas")
     tab.run("all('.favorite')[399].click()")
     tab.wait_for("JSON.parse(sessionStorage.tab_specimen).mineral == 'iron'")
-    assert tab.run("JSON.parse(sessionStorage.tab_specimen)") == FAVORITES[399]
+    assert tab.saved_specimen() == FAVORITES[399]

@@ -3,15 +3,15 @@
 
 import time
 
-from chromium import favorite, open_tab
+from ferns import favorite, open_tab
 
 # The mutations are left out, since they differ at each visit.
 PICTURES = "all('canvas').filter(it => !it.closest('.offer')).map(it => it.toDataURL())"
 
 
 def finished_pictures(tab):
-    tab.wait_for("""all('.offer[aria-disabled=false]').length == 9
-      && all('canvas').every(hasPicture) && all('#stain')[0].width > 1000""")
+    tab.wait_for_offers()
+    tab.wait_for("all('canvas').every(hasPicture) && all('#stain')[0].width > 1000")
     return tab.run(PICTURES)
 
 
@@ -36,7 +36,7 @@ with open_tab() as tab:
         time.sleep(1)
         ordinary = finished_pictures(tab)
 
-        tab.server.refuses_worker = True
+        tab.refuse_files("worker")
         tab.open_page(favorites)
         come_to_rest(tab)
         for label in while_missing:
@@ -44,14 +44,14 @@ with open_tab() as tab:
         come_to_rest(tab)
         assert not tab.run("all('.stone-chip, #stone').some(hasPicture) || painted.some(isSharp)")
 
-        tab.server.refuses_worker = False
+        tab.refuse_files()
         tab.click(afterward)
         assert finished_pictures(tab) == ordinary
         assert tab.run("all('[aria-label=Undo]')[0].disabled") == ("Moss" not in while_missing)
 
     # After ten idle seconds, the page keeps just one worker. That's enough, if no more can be had.
     time.sleep(12)
-    tab.server.refuses_worker = True
+    tab.refuse_files("worker")
     start = tab.click("Breed again")
     tab.wait_for(f"painted.filter(it => it.ms > {start} && it.canvas.closest('.offer')).length == 9")
 
@@ -61,7 +61,7 @@ with open_tab() as tab:
     tab.choose_last_mate()
     tab.wait_for("document.body.innerText.includes('No hybrids could be bred.')")
     come_to_rest(tab)
-    tab.server.refuses_worker = False
+    tab.refuse_files()
     tab.click("Breed again")
     tab.wait_for("""all('[aria-label^=Hybrid][aria-disabled=false]').length > 0
       && all('canvas').every(hasPicture)""")
