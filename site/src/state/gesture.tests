@@ -1,7 +1,7 @@
 // When a press on a slider or on the stone counts, and when it's taken back: slips, Escape, Undo,
 // scrolls and interrupted touches. What a finished drag does is tested beside its own view.
 import random
-import test_tabs { BrowserTab, css, wait }
+import test_tabs { BrowserTab, css, role, wait }
 import ../driving {
   copied_code, corners, cross_with, formulas, offered, open_on_phone, open_page, range_in,
   specimen_in, wait_for_brood,
@@ -12,6 +12,9 @@ import ../pointing {
 import ../rules/dial { Dial }
 
 with test_tabs
+
+// The mouse rests on Undo while a finger drags, so its tooltip may come up with the same word.
+const undo_button = role(:button, "Undo")
 
 fn root_in(tab: BrowserTab) -> List<Text> {
   formulas(tab).map(formula => "{formula.cut_last(' ').1 else formula}")
@@ -30,8 +33,8 @@ test "a click or a tap that slips only selects a frame, and leaves the mutations
   pointer.slide(tab, ".grip-knob", [(3.0, 0.0)])
   wait(300ms)
   expect specimen_in(tab) == locked and offered(tab) == mutations
-  tab.click("Undo")
-  expect tab.attribute("Lock frame 3", "aria-pressed") == "false" and tab.is_disabled("Undo")
+  tab.click(undo_button)
+  expect tab.attribute("Lock frame 3", "aria-pressed") == "false" and tab.is_disabled(undo_button)
 }
 
 test "a drag is measured from where it went down, so it can come back for a smaller move" {
@@ -40,7 +43,7 @@ test "a drag is measured from where it went down, so it can come back for a smal
   tab.click("Lock frame 3")
   Pointer.mouse.slide(tab, ".frame.ink-3 .tag", [(20.0, 0.0)])
   expect root_in(tab) == ["+0.0406", "+0.0900"]
-  tab.click("Undo")
+  tab.click(undo_button)
   wait(1s)
   expect root_in(tab) == ["+0.0000", "+0.0900"]
   Pointer.mouse.slide(tab, ".handles .tag", [(20.0, 0.0), (1.0, 0.0)])
@@ -73,9 +76,9 @@ test "a press on any piece changes the fern just if it has been 4 pixels away, o
       is_drag = path.any(((across, down)) => across * across + down * down >= reach * reach)
       pointer.slide(tab, piece, path.map(((across, down)) => (F64(across), F64(down))))
       expect (piece, path, specimen_in(tab) != frond) == (piece, path, is_drag)
-      if is_drag { tab.click("Undo") }
+      if is_drag { tab.click(undo_button) }
       wait(400ms)
-      expect specimen_in(tab) == frond and tab.is_disabled("Undo")
+      expect specimen_in(tab) == frond and tab.is_disabled(undo_button)
     }
   }
 }
@@ -94,15 +97,15 @@ test "Escape ends a slider's drag, and the next drag works as usual" {
   tab.pointer_up()
   wait(1s)
   expect tab.value("Turn") == "-56" and tab.texts(css(".reading"))[0] == "-56°"
-  expect formulas(tab) == before and tab.is_disabled("Undo") and tab.is_focused("Turn")
+  expect formulas(tab) == before and tab.is_disabled(undo_button) and tab.is_focused("Turn")
   expect tab.count(css(".offer[aria-disabled=false]")) == 9
 
   tab.pointer_down()
   tab.point_at("Turn", 110.0, 13.0)
   tab.pointer_up()
   expect formulas(tab) != before
-  tab.click("Undo")
-  expect formulas(tab) == before and tab.is_disabled("Undo")
+  tab.click(undo_button)
+  expect formulas(tab) == before and tab.is_disabled(undo_button)
 }
 
 test "Escape or Undo in the middle of a drag puts the frame back and ends the drag" {
@@ -112,7 +115,7 @@ test "Escape or Undo in the middle of a drag puts the frame back and ends the dr
   before = corners(tab, 2)
   pull(tab, ".grip-knob", 400.0, 400.0)
   expect corners(tab, 2) != before
-  if each(true, false) { tab.press("escape") } else { tab.press_in("Undo", "enter") }
+  if each(true, false) { tab.press("escape") } else { tab.press_in(undo_button, "enter") }
   tab.point_at(overlay, 420.0, 380.0)
   tab.pointer_up()
   expect corners(tab, 2) == before
@@ -157,7 +160,7 @@ test "once a drag of any control is taken back, it changes nothing until it's le
     expect panel(tab) == frond
     pointer.let_go(tab)
     wait(500ms)
-    expect panel(tab) == frond and tab.is_disabled("Undo")
+    expect panel(tab) == frond and tab.is_disabled(undo_button)
     expect tab.has_text(css("#sifted"), "Measured")
   }
 }
@@ -175,7 +178,7 @@ test "an interrupted touch on a slider changes nothing, and the mutations come b
   tab.cancel_touch()
   wait(1s)
   expect tab.count(css(".offer[aria-disabled=false]")) == 9
-  expect formulas(tab) == before and tab.is_disabled("Undo")
+  expect formulas(tab) == before and tab.is_disabled(undo_button)
 }
 
 test "a second finger is ignored, and an interrupted touch changes nothing" {
@@ -191,7 +194,7 @@ test "a second finger is ignored, and an interrupted touch changes nothing" {
   tab.finger_up(finger: 2)
   expect corners(tab, 1) == moved
   tab.cancel_touch()
-  expect corners(tab, 1) == before and tab.is_disabled("Undo")
+  expect corners(tab, 1) == before and tab.is_disabled(undo_button)
 }
 
 test "a touch on any control is kept if it's lifted, dropped if it's interrupted, and never hangs" {
@@ -207,9 +210,9 @@ test "a touch on any control is kept if it's lifted, dropped if it's interrupted
     if is_lifted { tab.finger_up() } else { tab.cancel_touch() }
     wait(100ms)
     expect formulas(tab) == if is_lifted { dragged } else { frond }
-    expect (copied_code(tab) != its_code) == is_lifted and tab.is_enabled("Undo") == is_lifted
+    expect (copied_code(tab) != its_code) == is_lifted and tab.is_enabled(undo_button) == is_lifted
     expect tab.has_text(css("#sifted"), "Measured")
-    if is_lifted { tab.click("Undo") }
+    if is_lifted { tab.click(undo_button) }
     wait(400ms)
   }
 }
@@ -252,7 +255,7 @@ fn work_and_broods(tab: BrowserTab) -> List<Text> {
     + Dial.all.map(dial => tab.value(dial.label))
     + range_in(tab)
     + tab.texts(css("#mutations-title, .offer[aria-disabled=false], #sifted"))
-    + ["{tab.is_enabled("Undo")}"]
+    + ["{tab.is_enabled(undo_button)}"]
 }
 
 // How far a finger goes toward the farther edge of the screen, and down. One that sets off sideways
