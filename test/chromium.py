@@ -100,9 +100,18 @@ class Tab:
 
     def click_on(self, element, count=1):
         """Clicks with the mouse. `count` is 2 for the second click of a double click."""
+        self.drag(element, [], count=count)
+
+    def drag(self, element, path, button="left", pointer="mouse", count=1):
+        """Presses an element's middle, goes each of these many pixels to its right, and lets go."""
         x, y = self.middle_of(element)
-        for kind in ["mousePressed", "mouseReleased"]:
-            self.call("Input.dispatchMouseEvent", type=kind, button="left", clickCount=count, x=x, y=y)
+        send = functools.partial(
+            self.call, "Input.dispatchMouseEvent", y=y, button=button, pointerType=pointer
+        )
+        send(type="mousePressed", x=x, clickCount=count)
+        for across in path:
+            send(type="mouseMoved", x=x + across)
+        send(type="mouseReleased", x=x + (path[-1] if path else 0), clickCount=count)
 
     def press_enter_on(self, element):
         self.run(f"{element}.focus()")

@@ -50,6 +50,9 @@ class Tab(chromium.Tab):
         """What's on the stone, as the tab has saved it."""
         return json.loads(self.run("sessionStorage.tab_specimen"))
 
+    def can_undo(self):
+        return self.run("!button('Undo').disabled")
+
     def click(self, label):
         """Returns the time on the page's clock."""
         return self.run(f"button('{label}').click(); performance.now()")

@@ -58,6 +58,17 @@ with open_tab() as tab:
     tab.click_on(BREED_AGAIN)
     assert last_brood(tab) == between != first
 
+    # However slow a double click on a tile is, only its first click picks.
+    first = first_visit(tab)
+    frond = tab.saved_specimen()
+    tab.click_on("button('Mutation 5')")
+    picked = tab.saved_specimen()
+    assert finished_brood(tab) != first and picked != frond
+    tab.click_on("button('Mutation 5')", count=2)
+    assert tab.saved_specimen() == picked and last_brood(tab) == first
+    tab.click("Undo")
+    assert tab.saved_specimen() == frond and not tab.can_undo()
+
     # A mutation that has its picture needn't wait for the others.
     first = first_visit(tab)
     tab.wait_for("painted.some(isSharp)")

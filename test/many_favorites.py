@@ -72,7 +72,7 @@ def cross_with_the_last(tab, favorites):
 
     tab.click("Stop crossing")
     tab.wait_for_offers("Mutation")
-    assert tab.run("all('.segmented :enabled').length == 3 && all('[aria-label=Undo]')[0].disabled")
+    assert tab.run("all('.segmented :enabled').length == 3") and not tab.can_undo()
 
 
 with open_tab() as tab:

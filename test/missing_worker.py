@@ -47,7 +47,7 @@ with open_tab() as tab:
         tab.refuse_files()
         tab.click(afterward)
         assert finished_pictures(tab) == ordinary
-        assert tab.run("all('[aria-label=Undo]')[0].disabled") == ("Moss" not in while_missing)
+        assert tab.can_undo() == ("Moss" in while_missing)
 
     # After ten idle seconds, the page keeps just one worker. That's enough, if no more can be had.
     time.sleep(12)

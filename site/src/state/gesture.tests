@@ -3,7 +3,7 @@
 import random
 import test_tabs { BrowserTab, css, role, wait }
 import ../driving {
-  copied_code, corners, cross_with, formulas, offered, open_on_phone, open_page, range_in,
+  copied_code, corners, cross_with, formulas, offered, open_on_phone, open_page, press, range_in,
   specimen_in, wait_for_brood,
 }
 import ../pointing {
@@ -48,6 +48,16 @@ test "a drag is measured from where it went down, so it can come back for a smal
   expect root_in(tab) == ["+0.0000", "+0.0900"]
   Pointer.mouse.slide(tab, ".handles .tag", [(20.0, 0.0), (1.0, 0.0)])
   expect root_in(tab) == ["+0.0020", "+0.0900"]
+}
+
+test "a drag that comes back to where it went down is no step, and leaves a look back" {
+  set_time_limit(120s)
+  tab = open_page()
+  press(tab, ["Breed again", "Last brood"])
+  Pointer.mouse.slide(tab, ".frame.ink-3 .tag", [(20.0, 0.0), (0.0, 0.0)])
+  wait_for_brood()
+  expect root_in(tab) == ["+0.0000", "+0.0900"] and tab.is_disabled(undo_button)
+  expect tab.texts(css("#mutations-title")) == ["Last brood"]
 }
 
 const pieces: List<Text> = [

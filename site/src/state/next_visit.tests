@@ -1,12 +1,13 @@
 // Which fern a reload or the next visit begins with.
 import random
-import test_tabs { BrowserTab, wait }
+import test_tabs { BrowserTab, css, wait }
 import ../driving { formulas, next_visit_in, open_page, specimen_in, work_in }
 import ../picture/mineral { Mineral }
 import ../rules/judged { open_spiral, twig }
 
 with test_tabs
 
+// The first of these has exactly Crozier's frames.
 const link_a = "/?fern=106_manganese_8636.2153.-2153.8636.0.2000_691.-2923.1553.1302.0.1600_-402.1902.1236.618.0.800_100.0.0.2200.0.0"
 const link_b = "/?fern=112_manganese_5481.-2603.2440.5847.0.3600_4692.3644.-3409.5016.0.3000_-1578.-3415.-3236.1666.0.1200_300.0.0.4200.0.0"
 
@@ -47,6 +48,49 @@ test "a link's fern is my work once I change it" {
   a = work_at(tab, link_a)
   in_iron = work_after(tab, ["Iron"])
   expect in_iron != a and next_visit_after([tab]) == in_iron
+}
+
+test "choosing a starter is my work, unless a link has put that very fern on the stone" {
+  set_time_limit(120s)
+  tab = open_page()
+  mine = work_after(tab, ["Mutation 1"])
+  crozier = work_at(tab, link_a)
+  by_way_of_moss = each(false, true)
+  if by_way_of_moss { tab.click("Moss") }
+  expect work_after(tab, ["Crozier"]) == crozier
+  expect next_visit_after([tab]) == if by_way_of_moss { crozier } else { mine }
+}
+
+test "changing a link's fern back by hand leaves it my work, and undoing both changes doesn't" {
+  set_time_limit(120s)
+  tab = open_page()
+  mine = work_after(tab, ["Mutation 1"])
+  a = work_at(tab, link_a)
+  expect work_after(tab, ["Iron", "Manganese"]) == a
+  is_undone = each(false, true)
+  if is_undone { expect work_after(tab, ["Undo", "Undo"]) == a }
+  expect next_visit_after([tab]) == if is_undone { mine } else { a }
+}
+
+test "keeping a link's fern as a favorite doesn't make it my work" {
+  set_time_limit(120s)
+  tab = open_page()
+  mine = work_after(tab, ["Mutation 1"])
+  expect work_at(tab, link_a) != mine
+  tab.click("Favorite")
+  tab.close()
+  next = open_page()
+  expect work_in(next) == mine and next.count(css(".favorite")) == 1
+}
+
+test "a link to the fern that's on the stone is no step, and that fern then counts as the link's" {
+  set_time_limit(120s)
+  (first, second) = (open_page(), open_page())
+  crozier = work_after(first, ["Crozier"])
+  theirs = work_after(second, ["Moss"])
+  expect work_at(first, link_a) == crozier and first.is_disabled("Undo")
+  expect work_after(first, ["Iron", "Undo"]) == crozier
+  expect next_visit_after([first, second]) == theirs
 }
 
 test "undoing my changes to a link's fern gives the next visit mine again, even after a reload" {

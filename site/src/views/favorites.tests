@@ -34,6 +34,21 @@ test "the heart lets a favorite go again, even after a frame has been locked" {
   expect tab.count(css(".favorite")) == 0
 }
 
+test "the same fern in another mineral is another favorite, with the same name as its slab" {
+  set_time_limit(120s)
+  tab = open_page()
+  for button in ["Favorite", "Iron"] { tab.click(button) }
+  expect tab.attribute("Favorite", "aria-pressed") == "false"
+  tab.click("Favorite")
+  expect favorite_names(tab) == ["Lithopteris repetens", "Lithopteris repetens"]
+  tab.click("Split the slab")
+  wait(1s)
+  expect tab.value("Label") == "Lithopteris repetens"
+  tab.click("Save picture")
+  wait(1s)
+  expect tab.downloads().map(file => file.name) == ["Lithopteris repetens.png"]
+}
+
 test "two tabs share their favorites, and each keeps its own fern" {
   set_time_limit(120s)
   (first, second) = (open_page(), open_page())

@@ -52,6 +52,28 @@ test "crossing Frond with Crozier offers twelve hybrids, nine at a time, and cha
   expect offers_mutations(tab) and formulas(tab) == frond and tab.is_disabled("Undo")
 }
 
+test "Breed again goes round thirty hybrids, twice at a double click, and keeps none of them" {
+  set_time_limit(120s)
+  tab = open_page()
+  cross_with(tab, "Dendrite")
+  tab.type("Least coverage", "0")
+  tab.type("Most coverage", "100")
+  wait_for_brood()
+  expect sifted(tab) == "Measured 30: 0 too dusty, 30 in range, 0 too solid."
+
+  var sets = List<List<Int>>()
+  for _ in 0..4 {
+    sets.push(offered(tab))
+    press(tab, ["Breed again"])
+  }
+
+  expect sets.map(set => set.size) == [9, 9, 9, 3] and offered(tab) == sets[0]
+  tab.double_click("Breed again")
+  expect offered(tab) == sets[2]
+  press(tab, ["Stop crossing"])
+  expect tab.is_disabled("Last brood") and tab.is_disabled("Undo")
+}
+
 test "a lock leaves fewer hybrids, and a reload keeps the lock but forgets the mate" {
   set_time_limit(120s)
   tab = open_page()

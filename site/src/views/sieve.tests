@@ -1,5 +1,5 @@
-import test_tabs { wait }
-import ../driving { offered, open_on_phone, range_in }
+import test_tabs { css, wait }
+import ../driving { offered, open_on_phone, open_page, press, range_in, wait_for_brood }
 import ../pointing { Pointer, along, range_slider, scroll_to_middle }
 import ../rules/starters { Starter }
 
@@ -31,4 +31,20 @@ test "a tap or a sideways drag on the coverage slider sets the range" with test_
   wait(300ms)
   expect range_in(tab) == ["Offer 41% to 53%", "41", "53"]
   expect offered(tab).size > 0 and offered(tab).all(percent => 41 <= percent <= 53)
+}
+
+test "a mouse sets the range while it's still held, which ends a look back" with test_tabs {
+  set_time_limit(120s)
+  tab = open_page()
+  press(tab, ["Breed again", "Last brood"])
+  expect offered(tab).any(percent => percent > 57)
+  scroll_to_middle(tab, range_slider)
+  Pointer.mouse.press_at(tab, along(tab, range_slider, 0.8))
+  Pointer.mouse.move_to(tab, along(tab, range_slider, 0.585))
+  wait_for_brood()
+  expect range_in(tab) == ["Offer 20% to 57%", "20", "57"]
+  expect tab.texts(css("#mutations-title")) == ["Mutations"]
+  expect offered(tab).size == 9 and offered(tab).all(percent => 20 <= percent <= 57)
+  tab.pointer_up()
+  expect tab.is_disabled("Undo")
 }
