@@ -27,7 +27,8 @@ with Copier = InBrowser {}
 // link, and only the frames' own controls can reshape one.
 claim never uses studio.set_offspring except [nursery.adopt]
 claim never uses studio.set_fern except [Shelf]
-claim never uses studio.set_specimen except [Favorites, share.open_link]
+claim never uses studio.set_specimen except [Favorites]
+claim never uses studio.look_at except [share.open_link]
 claim never uses studio.reshape except [FramesPanel, Overlay]
 
 // Breeding and splitting explain a missing worker. Any other picture goes through the easel.

@@ -1,5 +1,4 @@
 // The specimen that's being worked on, its mate and its history.
-import storage
 import extra/undo { History }
 import ../picture/mineral { Mineral }
 import ../picture/specimen { Specimen }
@@ -8,7 +7,7 @@ import ../rules/frame { Frame }
 import ../rules/grip { Grip }
 import ../rules/pose { flipped, sprout }
 import ../rules/shape { Vector }
-import ./next_visit
+import ./saving { OnStone, Source }
 
 pub data Drag { pointer: Int, grip: Grip, from: Vector }
 pub data Mate { name: Text, specimen: Specimen }
@@ -17,11 +16,10 @@ pub data Mate { name: Text, specimen: Specimen }
 // back. A link's specimen is only being looked at, and any change to it is another version.
 data Version { specimen: Specimen, picked_with: Mate? = none, is_link: Bool = false }
 
-// Each tab has its own specimen, which outlasts a reload.
-live for_this_tab = storage.slot("tab_specimen", next_visit.specimen, area: :session)
-live tab_has_link = storage.slot("tab_has_link", false, area: :session, shows_notice: false)
-
-var version = Version { specimen: @for_this_tab.value, is_link: @tab_has_link.value }
+var version = Version {
+  specimen: saving.on_stone.specimen,
+  is_link: saving.on_stone.source == :link,
+}
 
 // This leaves out a gesture that's still going on.
 pub live settled = @version.specimen
@@ -36,9 +34,6 @@ pub var last_shaped: Fern? = none
 var draft: Frame? = none
 var last_selected = 1
 
-// Just looking at a specimen mustn't replace work that was done elsewhere. So this is false for the
-// one that the tab opened with, and when Undo has left a link's for it.
-var is_own_change = false
 var history = History<Version>.new()
 
 pub live selected = min(@last_selected, @settled.fern.parts.size - 1)
@@ -52,27 +47,8 @@ pub live can_redo = @history.can_redo()
 task keep_saved {
   restart on @version
 
-  save_for_this_tab()
-
-  // Being back at a link's specimen means that every change to it has been undone.
-  if @version.is_link {
-    next_visit.take_back()
-  } else if @is_own_change {
-    next_visit.keep(@settled)
-  }
-}
-
-// Back and Forward can bring this page back as it was, after another has saved its own specimen.
-task save_on_return {
-  loop {
-    await Window.wait_for(["pageshow"])
-    save_for_this_tab()
-  }
-}
-
-fn save_for_this_tab() {
-  @for_this_tab.set(@settled)
-  @tab_has_link.set(@version.is_link)
+  source: Source = if @version.is_link { :link } else if @can_undo { :change } else { :opening }
+  saving.save(OnStone { specimen: @settled, source })
 }
 
 fn with_draft() -> Specimen {
@@ -124,7 +100,6 @@ pub fn drag_to(spot: Vector) {
 fn step_to(take next: Version) {
   if next.specimen == @settled { return }
   @history.record(replace(edit @version, next))
-  @is_own_change = true
 }
 
 fn change(make_change: fn(edit Specimen)) {
@@ -136,10 +111,11 @@ fn change(make_change: fn(edit Specimen)) {
 
 pub fn set_specimen(specimen: Specimen) { change(it => it = copy specimen) }
 
-// The specimen isn't kept for the next visit unless it's then changed.
+// Opens a link's specimen. If that's on the stone already it's no step, but it's the link's now.
 pub fn look_at(specimen: Specimen) {
-  set_specimen(specimen)
-  @version.is_link = true
+  settle()
+  linked = Version { specimen, is_link: true }
+  if specimen == @settled { @version = linked } else { step_to(linked) }
 }
 
 pub fn set_fern(fern: Fern) {
@@ -190,12 +166,10 @@ pub fn step_back() {
   undone = @version
   if not @history.undo(edit @version) { return }
   if undone.picked_with is not none { @mate = undone.picked_with }
-  @is_own_change = not undone.is_link
 }
 
 pub fn step_forward() {
   settle()
   if not @history.redo(edit @version) { return }
   if @version.picked_with is not none { @mate = none }
-  @is_own_change = true
 }
