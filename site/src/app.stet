@@ -5,6 +5,7 @@ import widgets/tooltips
 import ./jobs { Breeder, Copier, InBrowser, Saver, Splitter }
 import ./state/commands
 import ./state/easel
+import ./state/gesture
 import ./state/nursery
 import ./state/studio
 import ./views/favorites { Favorites }
@@ -29,7 +30,7 @@ claim never uses studio.set_offspring except [nursery.adopt]
 claim never uses studio.set_fern except [Shelf]
 claim never uses studio.set_specimen except [Favorites]
 claim never uses studio.look_at except [share.open_link]
-claim never uses studio.reshape except [FramesPanel, Overlay]
+claim never uses gesture.reshape except [FramesPanel, Overlay]
 
 // Breeding and splitting explain a missing worker. Any other picture goes through the easel.
 claim never uses worker.Workers except [Breeder.breed, Splitter.split, easel.paint_in_worker]

@@ -1,6 +1,7 @@
 // The keyboard's shortcuts.
 import widgets/shortcuts { Command }
 import ./cabinet
+import ./gesture
 import ./nursery
 import ./replay
 import ./studio
@@ -27,7 +28,7 @@ pub fn press(event: KeyEvent) {
   match shortcut {
     :undo => studio.step_back()
     :redo => studio.step_forward()
-    :cancel => studio.cancel_gesture()
+    :cancel => gesture.cancel()
     :breed => nursery.breed_again()
     :lock => studio.toggle_lock(studio.selected)
     :favorite => cabinet.toggle_current()

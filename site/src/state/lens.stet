@@ -1,8 +1,9 @@
-// Where the stage is looking. It holds still during a drag, and moves afterward only if it must.
+// Where the stage is looking. It holds still during a press, and moves afterward only if it must.
 import ../engine
 import ../rules/bounds { Bounds }
 import ../rules/camera { Camera }
 import ../rules/shape { Shape, whole_picture }
+import ./gesture
 import ./studio
 
 const share_of_stage = 0.85
@@ -20,7 +21,7 @@ fn bounds_to_show() -> Bounds {
 }
 
 task keep_in_view {
-  run while studio.drag is none
+  run while gesture.stone_press is none
   restart on @bounds
 
   // A fern that wasn't just shaped by hand is always centered afresh.

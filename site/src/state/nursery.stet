@@ -9,6 +9,7 @@ import ../rules/coverage { coverage }
 import ../rules/fern { Fern }
 import ../rules/hybrid { descends, hybrids_of }
 import ../rules/mutation { Wildness, inherits, keeps_locks }
+import ./gesture
 import ./studio
 
 pub var range = usual_range
@@ -117,7 +118,7 @@ pub fn toggle_look_back() {
 
   // Every change to the fern or its history goes through one of these.
   claim never uses studio.settle
-  claim never uses studio.reshape
+  claim never uses gesture.reshape
 
   @wants_last_brood = @can_look_back and not @is_looking_back
 }

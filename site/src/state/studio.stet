@@ -4,12 +4,10 @@ import ../picture/mineral { Mineral }
 import ../picture/specimen { Specimen }
 import ../rules/fern { Fern, Part, fewest_parts, most_parts }
 import ../rules/frame { Frame }
-import ../rules/grip { Grip }
 import ../rules/pose { flipped, sprout }
-import ../rules/shape { Vector }
+import ./gesture
 import ./saving { OnStone, Source }
 
-pub data Drag { pointer: Int, grip: Grip, from: Vector }
 pub data Mate { name: Text, specimen: Specimen }
 
 // What a step of the history leads to. Only the pick of a hybrid has a mate, which Undo brings
@@ -23,21 +21,18 @@ var version = Version {
 
 // This leaves out a gesture that's still going on.
 pub live settled = @version.specimen
-pub var drag: Drag? = none
-pub var gestures_ended = 0
 pub var mate: Mate? = none
 
 // The fern as the latest gesture left it.
 pub var last_shaped: Fern? = none
 
-// What the selected frame will be if the gesture ends now.
-var draft: Frame? = none
 var last_selected = 1
 
 var history = History<Version>.new()
 
 pub live selected = min(@last_selected, @settled.fern.parts.size - 1)
-pub live specimen = with_draft()
+pub live settled_frame = @settled.fern.parts[@selected].frame
+pub live specimen = if gesture.draft is some(frame) { with_frame(frame) } else { @settled }
 pub live part = @specimen.fern.parts[@selected]
 pub live can_add = @settled.fern.parts.size < most_parts
 pub live can_remove = @settled.fern.parts.size > fewest_parts
@@ -51,50 +46,22 @@ task keep_saved {
   saving.save(OnStone { specimen: @settled, source })
 }
 
-fn with_draft() -> Specimen {
-  var drafted = @settled
-  if @draft is some(frame) { drafted.fern.parts[@selected].frame = frame }
-  drafted
-}
-
-// Each move of a gesture starts over from the settled frame, so that rounding can't build up.
-pub fn reshape(make_frame: fn(Frame) -> Frame) {
-  @draft = make_frame(@settled.fern.parts[@selected].frame)
+fn with_frame(frame: Frame) -> Specimen {
+  var shaped = @settled
+  shaped.fern.parts[@selected].frame = frame
+  shaped
 }
 
 // Ends any gesture, and makes all of it one step of the history.
 pub fn settle() {
-  if @draft is not none {
-    drafted = with_draft()
-    step_to(Version { specimen: drafted })
-    @last_shaped = drafted.fern
-  }
-
-  cancel_gesture()
-}
-
-pub fn cancel_gesture() {
-  @draft = none
-  @drag = none
-  @gestures_ended += 1
+  shaped = with_frame(gesture.finish() else return)
+  step_to(Version { specimen: shaped })
+  @last_shaped = shaped.fern
 }
 
 pub fn select(index: Int) {
   settle()
   @last_selected = index
-}
-
-pub fn start_drag(index: Int, drag: Drag) {
-  // A second finger doesn't take the frame from the first.
-  if @drag is some(held) and held.pointer != drag.pointer { return }
-  select(index)
-  @drag = drag
-}
-
-pub fn is_dragged_by(pointer: Int) -> Bool { @drag?.pointer == pointer }
-
-pub fn drag_to(spot: Vector) {
-  if @drag is some(drag) { reshape(frame => drag.grip.pull(frame, drag.from, spot)) }
 }
 
 fn step_to(take next: Version) {
@@ -119,14 +86,14 @@ pub fn look_at(specimen: Specimen) {
 }
 
 pub fn set_fern(fern: Fern) {
-  claim @settled.fern == fern and @draft is none
+  claim @settled.fern == fern and gesture.draft is none
 
   change(it => it.fern = copy fern)
 }
 
 // Picking a mutation or a hybrid ends any crossing.
 pub fn set_offspring(fern: Fern) {
-  claim @settled.fern == fern and @draft is none
+  claim @settled.fern == fern and gesture.draft is none
   claim @version.specimen.mineral == old @version.specimen.mineral and @mate is none
 
   settle()
@@ -143,7 +110,7 @@ pub fn toggle_lock(index: Int) {
 
 pub fn flip() {
   settle()
-  reshape(flipped)
+  gesture.reshape(flipped(@settled_frame))
   settle()
 }
 

@@ -4,6 +4,7 @@ import ../rules/dial { Dial, Dialer }
 import ../rules/frame { Frame, unit }
 import ../rules/pose { Pose }
 import ../rules/shape { Shape }
+import ../state/gesture
 import ../state/studio
 
 pub view FramesPanel() {
@@ -68,7 +69,7 @@ view Slider(dial: Dial) {
   // A browser drags a slider until it's let go. So if the gesture ends sooner, as it does at Escape
   // or Undo, a new slider takes this one's place.
   task end_drag {
-    restart on studio.gestures_ended
+    restart on gesture.end_count
 
     if not @is_held { return }
     @is_held = false
@@ -89,7 +90,7 @@ view Slider(dial: Dial) {
       min={dial.low}
       max={dial.high}
       value={@reading}
-      on.input={studio.reshape(frame => @dialer.move(frame, value))}
+      on.input={gesture.reshape(@dialer.move(studio.settled_frame, value))}
       on.change={studio.settle()}
       on.pointerdown={@is_held = event.button == 0}
       on.pointerup={
@@ -99,7 +100,7 @@ view Slider(dial: Dial) {
       on.pointercancel={
         @is_held = false
         @replacements += 1
-        studio.cancel_gesture()
+        gesture.cancel()
       }
       on.keyup={if moves_a_slider(event.key) { studio.settle() }}
     />
