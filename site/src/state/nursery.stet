@@ -9,6 +9,7 @@ import ../rules/coverage { coverage }
 import ../rules/fern { Fern }
 import ../rules/hybrid { descends, hybrids_of }
 import ../rules/mutation { Wildness, inherits, keeps_locks }
+import ./crossing
 import ./gesture
 import ./studio
 
@@ -24,16 +25,13 @@ var wants_last_brood = false
 // The fern that's drawn on each tile, by its place. A tile is blank for a moment before that.
 var pictures = Map<Int, Fern>()
 
-live mate = studio.mate?.specimen.fern
-
-pub live is_crossing = studio.mate is not none
-pub live plural = if @is_crossing { "hybrids" } else { "mutations" }
+pub live plural = if crossing.has_mate { "hybrids" } else { "mutations" }
 pub live has_failed = not @is_breeding and @measured is none
 
-pub live is_current =
-  not @is_breeding and (@measured?.brood.is_for(studio.specimen.fern, @mate, @range) else false)
+pub live is_current = not @is_breeding
+  and (@measured?.brood.is_for(studio.specimen.fern, crossing.mate_fern, @range) else false)
 
-pub live can_look_back = @last_brood is not none and not @is_crossing
+pub live can_look_back = @last_brood is not none and not crossing.has_mate
 pub live is_looking_back = @wants_last_brood and @can_look_back
 
 live showing = if @is_looking_back { @last_brood } else { @measured }
@@ -44,13 +42,13 @@ pub live shown = @showing?.shown() else []
 // What's in sight is only there until the next brood is ready.
 pub live is_stale = not @is_looking_back and not @is_current
 
-live offers = @showing?.offers(studio.specimen.fern, @mate, @range) else []
+live offers = @showing?.offers(studio.specimen.fern, crossing.mate_fern, @range) else []
 
 // Whatever sets the last brood, it's one that was shown.
 tested claim @last_brood?.was_drawn != false
 
 task keep_breeding {
-  restart on studio.settled.fern, @mate, @range, @wildness, @seed
+  restart on studio.settled.fern, crossing.mate_fern, @range, @wildness, @seed
 
   @is_breeding = true
 
@@ -90,7 +88,7 @@ pub InWorker is Breeder {
 // This keeps the brood itself, since a proof can't trust one that a port returns.
 fn breed_in_worker() -> Breeder.breed {
   (parent, wanted, how_wild, chance) = (studio.settled.fern, @range, @wildness, @seed)
-  @measured = if @mate is some(mate) {
+  @measured = if crossing.mate_fern is some(mate) {
     await worker.run(() => MeasuredBrood(engine.cross_of(parent, mate, wanted, chance)))
   } else {
     await worker.run(() => MeasuredBrood(engine.brood_of(parent, wanted, how_wild, chance)))
@@ -103,7 +101,7 @@ fn new_seed() -> Int { Random.below(1 << 30) }
 
 // What the last brood becomes at a pick or at Breed again.
 fn brood_to_keep() -> MeasuredBrood? {
-  has_mutations = not @is_crossing and not @shown.is_empty() and @shown_brood?.mate is none
+  has_mutations = not crossing.has_mate and not @shown.is_empty() and @shown_brood?.mate is none
   if has_mutations and @showing?.was_drawn == true { @showing } else { @last_brood }
 }
 
@@ -114,7 +112,7 @@ pub fn toggle_look_back() {
   claim @measured == old @measured and @last_brood == old @last_brood
   claim @is_breeding == old @is_breeding
   claim @seed == old @seed and @range == old @range and @wildness == old @wildness
-  claim studio.mate == old studio.mate
+  claim crossing.mate == old crossing.mate
 
   // Every change to the fern or its history goes through one of these.
   claim never uses studio.settle
@@ -134,7 +132,7 @@ pub fn breed_again(is_second_click: Bool = false) {
   // It keeps the mutations in sight, if there are any and they've all been drawn. The second half
   // of a double click is no choice to leave those that the first half bred.
   claim if is_second_click
-      or old (@is_crossing or @shown.is_empty() or @shown_brood?.mate is not none)
+      or old (crossing.has_mate or @shown.is_empty() or @shown_brood?.mate is not none)
       or old (@showing?.was_drawn != true) {
     @last_brood == old @last_brood
   } else {
@@ -171,7 +169,7 @@ pub fn adopt(index: Int) {
   // These are about the range, the fern, the locks and the mate as they are at the pick.
   claim before studio.set_offspring(fern) { @range.low <= coverage(fern) <= @range.high }
   claim before studio.set_offspring(fern) {
-    if studio.mate?.specimen.fern is some(mate) {
+    if crossing.mate_fern is some(mate) {
       hybrids_of(studio.specimen.fern, mate).has(fern)
         and descends(fern.parts, studio.specimen.fern, mate)
     } else if @is_looking_back {
@@ -209,7 +207,8 @@ pub fn adopt(index: Int) {
 
   // Just the pick of a mutation replaces the last brood, with the one that it was picked from, and
   // only if that has all been drawn.
-  claim if studio.set_offspring called and old (not @is_crossing and @showing?.was_drawn == true) {
+  claim if studio.set_offspring called
+      and old (not crossing.has_mate and @showing?.was_drawn == true) {
     @last_brood == old @showing
   } else {
     @last_brood == old @last_brood

@@ -1,14 +1,13 @@
-// The specimen that's being worked on, its mate and its history.
+// The specimen that's being worked on, its history, and each change that can be made to it.
 import extra/undo { History }
 import ../picture/mineral { Mineral }
 import ../picture/specimen { Specimen }
 import ../rules/fern { Fern, Part, fewest_parts, most_parts }
 import ../rules/frame { Frame }
 import ../rules/pose { flipped, sprout }
+import ./crossing { Mate }
 import ./gesture
 import ./saving { OnStone, Source }
-
-pub data Mate { name: Text, specimen: Specimen }
 
 // What a step of the history leads to. Only the pick of a hybrid has a mate, which Undo brings
 // back. A link's specimen is only being looked at, and any change to it is another version.
@@ -21,7 +20,6 @@ var version = Version {
 
 // This leaves out a gesture that's still going on.
 pub live settled = @version.specimen
-pub var mate: Mate? = none
 
 // The fern as the latest gesture left it.
 pub var last_shaped: Fern? = none
@@ -94,13 +92,12 @@ pub fn set_fern(fern: Fern) {
 // Picking a mutation or a hybrid ends any crossing.
 pub fn set_offspring(fern: Fern) {
   claim @settled.fern == fern and gesture.draft is none
-  claim @version.specimen.mineral == old @version.specimen.mineral and @mate is none
+  claim @version.specimen.mineral == old @version.specimen.mineral and crossing.mate is none
 
   settle()
-  step_to(Version { specimen: Specimen { ..@settled, fern }, picked_with: @mate.take() })
+  step_to(Version { specimen: Specimen { ..@settled, fern }, picked_with: crossing.mate })
+  crossing.stop()
 }
-
-pub fn set_mate(take mate: Mate?) { @mate = mate }
 
 pub fn set_mineral(mineral: Mineral) { change(it => it.mineral = mineral) }
 
@@ -132,11 +129,11 @@ pub fn step_back() {
   settle()
   undone = @version
   if not @history.undo(edit @version) { return }
-  if undone.picked_with is not none { @mate = undone.picked_with }
+  if undone.picked_with is some(mate) { crossing.begin(mate) }
 }
 
 pub fn step_forward() {
   settle()
   if not @history.redo(edit @version) { return }
-  if @version.picked_with is not none { @mate = none }
+  if @version.picked_with is not none { crossing.stop() }
 }

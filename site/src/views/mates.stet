@@ -4,14 +4,14 @@ import widgets/dialog
 import ../picture/specimen { Specimen }
 import ../rules/starters { Starter }
 import ../state/cabinet
-import ../state/studio { Mate }
+import ../state/crossing { Mate }
 import ./chip { Chip }
 
 pub view CrossButton() {
   var is_choosing = false
 
   fn choose(take mate: Mate) {
-    studio.set_mate(mate)
+    crossing.begin(mate)
     @is_choosing = false
   }
 
@@ -61,7 +61,7 @@ view Candidate(mate: Mate, can_wait: Bool, on.choose) {
 pub view PresentMate(mate: Mate) {
   // This button goes with the mate, so the focus has to move.
   fn stop() {
-    studio.set_mate(none)
+    crossing.stop()
     Window.focus("cross")
   }
 

@@ -3,6 +3,7 @@ import ../picture/specimen { Specimen }
 import ../rules/brood { Brood, brood_size }
 import ../rules/hybrid { numbers_from_mate }
 import ../rules/mutation { Wildness, keeps_locks }
+import ../state/crossing
 import ../state/nursery
 import ../state/studio
 import ./chip { Chip }
@@ -13,7 +14,7 @@ pub view Mutations() {
   <section aria-labelledby="mutations-title">
     <header>
       <h2 id="mutations-title">
-        if nursery.is_crossing {
+        if crossing.has_mate {
           "Hybrids"
         } else if nursery.is_looking_back {
           "Last brood"
@@ -23,7 +24,7 @@ pub view Mutations() {
       </h2>
       <CrossButton/>
     </header>
-    if studio.mate is some(mate) {
+    if crossing.mate is some(mate) {
       <PresentMate mate={mate}/>
     } else {
       <p class="hint lead" aria-live="polite">{lead()}</p>
@@ -42,7 +43,7 @@ pub view Mutations() {
           <button
             class="small"
             aria-pressed={nursery.wildness == wildness}
-            disabled={nursery.is_crossing}
+            disabled={crossing.has_mate}
             on.click={nursery.set_wildness(wildness)}
           >
             {wildness.label}
