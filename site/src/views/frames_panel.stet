@@ -6,6 +6,7 @@ import ../rules/pose { Pose }
 import ../rules/shape { Shape }
 import ../state/gesture
 import ../state/studio
+import ./hold { Hold }
 
 pub view FramesPanel() {
   <section aria-labelledby="frames-title">
@@ -61,45 +62,39 @@ view PartButtons(index: Int, is_locked: Bool) {
 
 view Slider(dial: Dial) {
   var dialer = Dialer(dial)
-  var is_held = false
-  var replacements = 0
+  var hold = Hold()
 
   live reading = dial.reading(Pose.of(studio.part.frame))
 
-  // A browser drags a slider until it's let go. So if the gesture ends sooner, as it does at Escape
-  // or Undo, a new slider takes this one's place.
+  // Escape or Undo can end the gesture while the slider is still held.
   task end_drag {
     restart on gesture.end_count
 
-    if not @is_held { return }
-    @is_held = false
-    @replacements += 1
+    if not @hold.is_held() { return }
+    @hold.break_off()
     Window.focus("dial-{dial.name}")
   }
 
   <div class="dial">
     <span>{dial.label}</span>
     // A slider that's let go where it began sends no change, so the release ends the gesture too.
-    // A slanting finger can go on moving it after a scroll has canceled the pointer, so that
-    // replaces it too.
     <input
       type="range"
       id="dial-{dial.name}"
-      key={@replacements}
+      key={@hold.key}
       aria-label={dial.label}
       min={dial.low}
       max={dial.high}
       value={@reading}
       on.input={gesture.reshape(@dialer.move(studio.settled_frame, value))}
       on.change={studio.settle()}
-      on.pointerdown={@is_held = event.button == 0}
+      on.pointerdown={if event.button == 0 { @hold.grab(event.id) }}
       on.pointerup={
-        @is_held = false
+        @hold.release_all()
         studio.settle()
       }
       on.pointercancel={
-        @is_held = false
-        @replacements += 1
+        @hold.break_off()
         gesture.cancel()
       }
       on.keyup={if moves_a_slider(event.key) { studio.settle() }}

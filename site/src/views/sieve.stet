@@ -4,13 +4,13 @@ import ../engine
 import ../rules/brood { Brood, Range }
 import ../state/nursery
 import ../state/studio
+import ./hold { Hold }
 
 const chart_height = 20.0
 
 pub view Sieve() {
   var thumbs = thumbs_at(nursery.range)
-  var fingers = Set<Int>()
-  var replacements = 0
+  var touch = Hold()
 
   live marked = Range { low: @thumbs.low, high: @thumbs.high }
   live own_coverage = engine.coverage_of(studio.specimen.fern)
@@ -18,17 +18,15 @@ pub view Sieve() {
   // A thumb jumps to a finger before anyone can tell whether it will scroll. So a touch only sets
   // the range once it's lifted.
   task follow_thumbs {
-    run while @fingers.is_empty()
+    run while not @touch.is_held()
     restart on @marked
 
     nursery.set_range(@marked)
   }
 
-  // A slanting finger can go on moving a slider as it scrolls, so a new one takes this one's place.
   fn take_back_touch() {
     @thumbs = thumbs_at(nursery.range)
-    @fingers.clear()
-    @replacements += 1
+    @touch.break_off()
   }
 
   <section aria-labelledby="coverage-title">
@@ -42,11 +40,11 @@ pub view Sieve() {
       aria-label="Coverage to offer"
       low_label="Least coverage"
       high_label="Most coverage"
-      key={@replacements}
+      key={@touch.key}
       value={edit @thumbs}
-      on.pointerdown={if event.touch or event.pen { _ = @fingers.add(event.id) }}
-      on.pointerup={_ = @fingers.swap_remove(event.id)}
-      on.pointerleave={_ = @fingers.swap_remove(event.id)}
+      on.pointerdown={if event.touch or event.pen { @touch.grab(event.id) }}
+      on.pointerup={@touch.release(event.id)}
+      on.pointerleave={@touch.release(event.id)}
       on.pointercancel={take_back_touch()}
     />
     <p class="hint scale">
