@@ -16,7 +16,8 @@ const most_tries = 300
 
 pub data Range { low: Percent, high: Percent }
 
-// The starters read from about 25% to 75%. Clumped dust reaches 16%, and a smudge reads over 90%.
+// The starters read from about 25% to 75%, and a smudge reads over 90%. Scattered dust is below
+// this range, but dust in tight clumps can read as a fern does, so no range keeps all of it out.
 pub const usual_range = Range { low: 20, high: 80 }
 
 pub data Offspring { fern: Fern, coverage: Percent }
@@ -35,8 +36,9 @@ pub data Brood {
   }
 
 // A brood whose percents are known to be its offspring's own. Only plain data can come out of Wasm,
-// and a `where` on Brood would measure each fern again, so this is what the page keeps. It shows
-// nine at a time, beginning with the one at `start`, and notes when those have all been drawn.
+// and a `where` on Brood would measure each fern again, so this is what the page keeps. Nine
+// at a time are on the tiles, beginning with the one at `start`, and it notes when they're all
+// drawn.
 pub type MeasuredBrood {
   pub readonly brood: Brood,
   pub readonly start: Size = 0,
@@ -145,7 +147,7 @@ pub fn Brood.is_for(self, fern: Fern, mate: Fern?, range: Range) -> Bool {
   @parent == fern and @mate == mate and @range == range
 }
 
-pub fn MeasuredBrood.shown(self) -> List<Offspring> {
+pub fn MeasuredBrood.tiles(self) -> List<Offspring> {
   claim result == @brood.offspring[@start..min(@start + 9, @brood.offspring.size)]
   claim if @brood.offspring.size <= 9 { result == @brood.offspring }
 
@@ -156,9 +158,9 @@ pub fn MeasuredBrood.shown(self) -> List<Offspring> {
 pub fn MeasuredBrood.note_pictures(edit self, pictures: Map<Int, Fern>) {
   claim @brood == old @brood and @start == old @start
   claim @was_drawn
-    == (old @was_drawn or every i, child in @shown() { pictures.get(i) == child.fern })
+    == (old @was_drawn or every i, child in @tiles() { pictures.get(i) == child.fern })
 
-  for i, child in @shown() {
+  for i, child in @tiles() {
     if pictures.get(i) != child.fern { return }
   }
 
@@ -167,7 +169,7 @@ pub fn MeasuredBrood.note_pictures(edit self, pictures: Map<Int, Fern>) {
 
 pub fn MeasuredBrood.has_others(self) -> Bool { @brood.offspring.size > brood_size }
 
-// Goes on to the next nine or the rest, and starts over once all have been shown.
+// Goes on to the next nine or the rest, and starts over once all have had their turn.
 pub fn MeasuredBrood.show_next(edit self) {
   claim @brood == old @brood and @start == start_after(1, old @start, @brood.offspring.size)
   claim not @was_drawn
@@ -198,7 +200,7 @@ pub proof fn every_one_gets_its_turn(measured: MeasuredBrood, index: Int) {
 
 // What may be chosen by someone who now has this fern, this mate and this range.
 pub fn MeasuredBrood.offers(self, fern: Fern, mate: Fern?, range: Range) -> List<Offspring> {
-  claim if @brood.is_for(fern, mate, range) { result == @shown() }
+  claim if @brood.is_for(fern, mate, range) { result == @tiles() }
   claim every child in result { range.low <= child.coverage <= range.high }
 
   // Nobody is offered a fern that measures outside their range, whatever its label says.
@@ -221,20 +223,20 @@ pub fn MeasuredBrood.offers(self, fern: Fern, mate: Fern?, range: Range) -> List
     }
   }
 
-  if @brood.is_for(fern, mate, range) { @shown() } else { [] }
+  if @brood.is_for(fern, mate, range) { @tiles() } else { [] }
 }
 
 // An earlier brood was bred for another fern, so each of its own has to pass the range and the
 // locks as they are now.
 pub fn MeasuredBrood.offer_again(self, index: Int, fern: Fern, range: Range) -> Offspring? {
-  claim result is none or result == @shown().get(index)
-  claim if @shown().get(index) is some(child) {
+  claim result is none or result == @tiles().get(index)
+  claim if @tiles().get(index) is some(child) {
     (result is not none)
       == (range.low <= coverage(child.fern) <= range.high and every i, part in fern.parts {
         if part.is_locked { i < child.fern.parts.size and child.fern.parts[i] == part }
       })
   }
 
-  child = try @shown().get(index)
+  child = try @tiles().get(index)
   if range.has(child.coverage) and keeps_locks(child.fern, fern) { child } else { none }
 }

@@ -1,6 +1,8 @@
 import vectors { vec2 }
 import ./fern { Part }
-import ./judged { dust, fern_of, open_spiral, ragged_blot, slanted_bar, smudge, twig, upright_bar }
+import ./judged {
+  clumped_dust, dust, fern_of, open_spiral, ragged_blot, slanted_bar, smudge, twig, upright_bar,
+}
 import ./pose { Pose }
 import ./samples { filled, scattered_copies }
 import ./shape { Shape }
@@ -19,7 +21,7 @@ test "a smudge, a ragged blot and a solid bar are above the usual range" {
   expect coverage(fern_of(each(smudge, ragged_blot, upright_bar, slanted_bar))) > usual_range.high
 }
 
-test "dust is below the usual range, but an open spiral and a twig are in it" {
+test "scattered dust is below the usual range, but an open spiral and a twig are in it" {
   expect coverage(fern_of(dust)) < usual_range.low
   expect usual_range.has(coverage(fern_of(each(open_spiral, twig))))
 }
@@ -46,8 +48,12 @@ test "any scatter of small copies is below the usual range" (seed: Int) {
   expect coverage(scattered_copies(count, 0.9 / F64(count), seed)) < usual_range.low
 }
 
-test "dust whose grains clump together is still below the usual range" {
+test "a scatter of small copies whose grains clump a little is still below the usual range" {
   expect coverage(scattered_copies(4, 0.225, 426176250)) < usual_range.low
+}
+
+test "dust in tight clumps is in the usual range, which is a limit of measuring" {
+  expect coverage(fern_of(clumped_dust)) == 35
 }
 
 // The same picture, turned about its root.
@@ -124,8 +130,8 @@ test "however many hybrids there are, they're shown nine at a time, and then ove
   for _ in 0..2 {
     var seen = List<Offspring>()
     for size in sizes {
-      expect brood.shown().size == size
-      seen += brood.shown()
+      expect brood.tiles().size == size
+      seen += brood.tiles()
       brood.show_next()
     }
 
@@ -137,13 +143,13 @@ test "an earlier brood's fern is offered again only if it has each locked frame,
   var parent = Starter.frond.fern()
   parent.parts[2].is_locked = true
   brood = MeasuredBrood(breed(parent, usual_range, :bold, 1))
-  expect brood.offer_again(4, parent, usual_range) == brood.shown()[4]
+  expect brood.offer_again(4, parent, usual_range) == brood.tiles()[4]
   expect brood.offer_again(each(-1, 9), parent, usual_range) is none
 
   var moved = copy parent, shifted = copy parent, longer = Starter.dendrite.fern()
   moved.parts[2].frame.f += 1
   _ = shifted.parts.remove(0)
-  expect brood.offer_again(4, longer, usual_range) == brood.shown()[4]
+  expect brood.offer_again(4, longer, usual_range) == brood.tiles()[4]
   longer.parts[4].is_locked = true
   for fern in [moved, shifted, longer] { expect brood.offer_again(4, fern, usual_range) is none }
 }

@@ -11,6 +11,8 @@ pub const slanted_bar = "manganese_5000.0.0.5000.0.0_5000.0.0.5000.850.-850_5000
 pub const dust =
   "manganese_2000.0.0.2000.0.0_2000.0.0.2000.8000.0_2000.0.0.2000.0.8000_2000.0.0.2000.8000.8000"
 
+pub const clumped_dust = "manganese_2809.1053.-1053.2809.1623.4374_-2520.1628.-1628.-2520.3637.7594_-1990.-2245.2245.-1990.5486.6185_1836.2373.-2373.1836.7739.5952"
+
 // These are sparse, but they're ferns.
 pub const open_spiral = "manganese_8972.2609.-2825.9003.0.2350_-998.-342.994.3601.-111.3851_363.681.-64.434.-52.780_-102.-110.6.2221.-2.57"
 pub const twig = "manganese_-6827.-66.-76.7260.0.2730_2334.-2705.2405.3221.17.2812_17.6555.-2814.-302.-32.384_26.-2461.1002.-49.-34.285_180.194.-20.2944.1.4"

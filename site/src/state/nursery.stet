@@ -15,45 +15,51 @@ import ./studio
 
 pub var range = usual_range
 pub var wildness = Wildness.bold
-var measured: MeasuredBrood? = none
 var seed = new_seed()
 pub var is_breeding = true
 pub var brood_count = 0
+
+// The newest brood, and the one that was last picked from or bred past.
+var present_brood: MeasuredBrood? = none
 var last_brood: MeasuredBrood? = none
 var wants_last_brood = false
+
+// Breeding ends a look back, but the last brood stays in sight until the next is ready. The present
+// one may never have been seen.
+var last_brood_lingers = false
 
 // The fern that's drawn on each tile, by its place. A tile is blank for a moment before that.
 var pictures = Map<Int, Fern>()
 
 pub live plural = if crossing.has_mate { "hybrids" } else { "mutations" }
-pub live has_failed = not @is_breeding and @measured is none
-
-pub live is_current = not @is_breeding
-  and (@measured?.brood.is_for(studio.specimen.fern, crossing.mate_fern, @range) else false)
-
+pub live has_failed = not @is_breeding and @present_brood is none
 pub live can_look_back = @last_brood is not none and not crossing.has_mate
 pub live is_looking_back = @wants_last_brood and @can_look_back
 
-live showing = if @is_looking_back { @last_brood } else { @measured }
+// The present brood is for the fern, locks, mate and range that you have now.
+live is_up_to_date = not @is_breeding
+  and (@present_brood?.brood.is_for(studio.specimen.fern, crossing.mate_fern, @range) else false)
 
-pub live shown_brood = @showing?.brood
-pub live shown = @showing?.shown() else []
+// The brood that has the tiles, and those of its offspring that are on them.
+pub live in_sight = if @is_looking_back or (@is_breeding and @last_brood_lingers) {
+  @last_brood
+} else {
+  @present_brood
+}
+
+pub live tiles = @in_sight?.tiles() else []
 
 // What's in sight is only there until the next brood is ready.
-pub live is_stale = not @is_looking_back and not @is_current
+pub live is_stale = not @is_looking_back and not @is_up_to_date
 
-live offers = @showing?.offers(studio.specimen.fern, crossing.mate_fern, @range) else []
-
-// Whatever sets the last brood, it's one that was shown.
+// Whatever sets the last brood, it's one that was drawn.
 tested claim @last_brood?.was_drawn != false
 
 task keep_breeding {
   restart on studio.settled.fern, crossing.mate_fern, @range, @wildness, @seed
 
   @is_breeding = true
-
-  // A look back ends, but its ferns stay in sight. Those behind them may never have been seen.
-  if @wants_last_brood { @measured = @last_brood }
+  if @wants_last_brood { @last_brood_lingers = true }
   @wants_last_brood = false
 
   // This lets a slider come to rest.
@@ -61,18 +67,19 @@ task keep_breeding {
   if await Breeder.breed() is :bred {
     @brood_count += 1
   } else {
-    @measured = none
+    @present_brood = none
     toasts.show("No {@plural} could be bred. Check your connection.")
   }
 
   @is_breeding = false
+  @last_brood_lingers = false
 }
 
 // A new brood may have its pictures already, since a tile keeps its own if its fern stays the same.
 task follow_pictures {
-  restart on @pictures, @measured
+  restart on @pictures, @present_brood
 
-  if edit @measured is some(measured) { measured.note_pictures(@pictures) }
+  if edit @present_brood is some(measured) { measured.note_pictures(@pictures) }
 }
 
 pub fn note_blank(index: Int) { _ = @pictures.swap_remove(index) }
@@ -88,29 +95,29 @@ pub InWorker is Breeder {
 // This keeps the brood itself, since a proof can't trust one that a port returns.
 fn breed_in_worker() -> Breeder.breed {
   (parent, wanted, how_wild, chance) = (studio.settled.fern, @range, @wildness, @seed)
-  @measured = if crossing.mate_fern is some(mate) {
+  @present_brood = if crossing.mate_fern is some(mate) {
     await worker.run(() => MeasuredBrood(engine.cross_of(parent, mate, wanted, chance)))
   } else {
     await worker.run(() => MeasuredBrood(engine.brood_of(parent, wanted, how_wild, chance)))
   }
 
-  if @measured is none { :no_worker } else { :bred }
+  if @present_brood is none { :no_worker } else { :bred }
 }
 
 fn new_seed() -> Int { Random.below(1 << 30) }
 
 // What the last brood becomes at a pick or at Breed again.
 fn brood_to_keep() -> MeasuredBrood? {
-  has_mutations = not crossing.has_mate and not @shown.is_empty() and @shown_brood?.mate is none
-  if has_mutations and @showing?.was_drawn == true { @showing } else { @last_brood }
+  has_mutations = not crossing.has_mate and not @tiles.is_empty() and @in_sight?.brood.mate is none
+  if has_mutations and @in_sight?.was_drawn == true { @in_sight } else { @last_brood }
 }
 
 pub fn toggle_look_back() {
   claim if old @can_look_back { @wants_last_brood != old @wants_last_brood }
 
   // It changes neither brood, nor anything that would breed afresh.
-  claim @measured == old @measured and @last_brood == old @last_brood
-  claim @is_breeding == old @is_breeding
+  claim @present_brood == old @present_brood and @last_brood == old @last_brood
+  claim @is_breeding == old @is_breeding and @last_brood_lingers == old @last_brood_lingers
   claim @seed == old @seed and @range == old @range and @wildness == old @wildness
   claim crossing.mate == old crossing.mate
 
@@ -123,27 +130,27 @@ pub fn toggle_look_back() {
 
 pub fn breed_again(is_second_click: Bool = false) {
   // It goes on through a brood of more than nine, and doesn't breed another in its place.
-  claim if old @is_current and old @measured is some(was) and was.brood.offspring.size > 9 {
+  claim if old @is_up_to_date and old @present_brood is some(was) and was.brood.offspring.size > 9 {
     @seed == old @seed
-      and @measured?.brood == was.brood
-      and @measured?.start == start_after(1, was.start, was.brood.offspring.size)
+      and @present_brood?.brood == was.brood
+      and @present_brood?.start == start_after(1, was.start, was.brood.offspring.size)
   }
 
   // It keeps the mutations in sight, if there are any and they've all been drawn. The second half
   // of a double click is no choice to leave those that the first half bred.
   claim if is_second_click
-      or old (crossing.has_mate or @shown.is_empty() or @shown_brood?.mate is not none)
-      or old (@showing?.was_drawn != true) {
+      or old (crossing.has_mate or @tiles.is_empty() or @in_sight?.brood.mate is not none)
+      or old (@in_sight?.was_drawn != true) {
     @last_brood == old @last_brood
   } else {
-    @last_brood == old @showing
+    @last_brood == old @in_sight
   }
 
   // Nobody loses the last brood to one that they weren't shown.
   claim @last_brood == old @last_brood or @last_brood?.was_drawn == true
 
   if not is_second_click { @last_brood = brood_to_keep() }
-  if @is_current and edit @measured is some(measured) and measured.has_others() {
+  if @is_up_to_date and edit @present_brood is some(measured) and measured.has_others() {
     measured.show_next()
   } else {
     @seed = new_seed()
@@ -156,13 +163,11 @@ pub fn set_wildness(wildness: Wildness) { @wildness = wildness }
 
 // What picking this tile would give, if it can be picked.
 pub fn offer_at(index: Int) -> Offspring? {
-  tile = try @shown.get(index)
+  tile = try @tiles.get(index)
   if @pictures.get(index) != tile.fern { return none }
-  if @is_looking_back {
-    return (try @showing).offer_again(index, studio.specimen.fern, @range)
-  }
-
-  if @is_current { @offers.get(index) } else { none }
+  (measured, fern) = (try @in_sight, studio.specimen.fern)
+  if @is_looking_back { return measured.offer_again(index, fern, @range) }
+  if @is_up_to_date { measured.offers(fern, crossing.mate_fern, @range).get(index) } else { none }
 }
 
 pub fn adopt(index: Int) {
@@ -187,18 +192,18 @@ pub fn adopt(index: Int) {
   // A pick gives the fern that's in that place. Once it's drawn, one of the present brood is
   // refused just if that's out of date, and one of the last brood just for the range or a lock.
   claim before studio.set_offspring(fern) {
-    (@is_looking_back or @is_current) and @shown.get(index)?.fern == fern
+    (@is_looking_back or @is_up_to_date) and @tiles.get(index)?.fern == fern
   }
 
   claim if old (not @is_looking_back
-      and @is_current
-      and @shown.get(index) is some(tile)
+      and @is_up_to_date
+      and @tiles.get(index) is some(tile)
       and @pictures.get(index) == tile.fern) {
     studio.set_offspring called
   }
 
   claim if old (@is_looking_back
-      and @shown.get(index) is some(tile)
+      and @tiles.get(index) is some(tile)
       and @pictures.get(index) == tile.fern
       and @range.low <= coverage(tile.fern) <= @range.high
       and keeps_locks(tile.fern, studio.specimen.fern)) {
@@ -208,8 +213,8 @@ pub fn adopt(index: Int) {
   // Just the pick of a mutation replaces the last brood, with the one that it was picked from, and
   // only if that has all been drawn.
   claim if studio.set_offspring called
-      and old (not crossing.has_mate and @showing?.was_drawn == true) {
-    @last_brood == old @showing
+      and old (not crossing.has_mate and @in_sight?.was_drawn == true) {
+    @last_brood == old @in_sight
   } else {
     @last_brood == old @last_brood
   }

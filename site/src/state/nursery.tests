@@ -44,9 +44,9 @@ fn make(change: Change, tab: BrowserTab, edit asked: Range, edit rng: random.Rng
 // Tries one of the tiles, checks what comes of it, and returns whether it was taken. A hybrid's
 // pick is then undone, so that the crossing goes on.
 fn pick(tab: BrowserTab, mate: Starter?, asked: Range, edit rng: random.Rng) -> Bool {
-  in_sight = tab.count(css(".offer"))
-  if in_sight == 0 { return false }
-  (index, labels) = (rng.below(in_sight), tab.texts(css(".offer span")))
+  count = tab.count(css(".offer"))
+  if count == 0 { return false }
+  (index, labels) = (rng.below(count), tab.texts(css(".offer span")))
   (parent, was_blank) = (fern_on_stone(tab), is_blank(tab, index + 1))
   tab.press_in(if mate is none { "Mutation {index + 1}" } else { css(tile(index + 1)) }, "enter")
   child = fern_on_stone(tab)

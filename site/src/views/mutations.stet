@@ -32,7 +32,7 @@ pub view Mutations() {
     <div class="chips brood">
       for index in 0..brood_size { <Offer index={index}/> }
       if not nursery.is_stale
-          and nursery.shown_brood is some(brood)
+          and nursery.in_sight?.brood is some(brood)
           and brood.offspring.is_empty() {
         <p class="barren" role="status">{why_barren(brood)}</p>
       }
@@ -68,7 +68,7 @@ pub view Mutations() {
 }
 
 fn lead() -> Str {
-  ferns = if nursery.is_looking_back { nursery.shown } else { [] }
+  ferns = if nursery.is_looking_back { nursery.tiles } else { [] }
   fit_range = ferns.all(child => nursery.range.has(child.coverage))
   fit_locks = ferns.all(child => keeps_locks(child.fern, studio.specimen.fern))
   advice(fit_range, fit_locks)
@@ -86,7 +86,7 @@ table advice(fit_range: Bool, fit_locks: Bool) -> Str {
 // blank tile is. The button isn't `disabled`, since that would take the keyboard's focus away at
 // each generation.
 view Offer(index: Int) {
-  if nursery.shown_brood is some(brood) and nursery.shown.get(index) is some(child) {
+  if nursery.in_sight?.brood is some(brood) and nursery.tiles.get(index) is some(child) {
     noun = if brood.mate is none { "Mutation" } else { "Hybrid" }
     from_mate = if brood.mate is none { [] } else { numbers_from_mate(child.fern, brood.parent) }
 

@@ -53,7 +53,7 @@ pub view Sieve() {
       <span>"Blob"</span>
     </p>
     <p class="hint" id="sifted">
-      if not nursery.is_stale and nursery.shown_brood is some(brood) {
+      if not nursery.is_stale and nursery.in_sight?.brood is some(brood) {
         {summary(brood)}
       } else if nursery.has_failed {
         "None could be measured."
@@ -69,12 +69,12 @@ fn thumbs_at(range: Range) -> range_slider.Range {
 }
 
 view Chart(marked: Range, own_coverage: Int) {
-  live tried = nursery.shown_brood?.tried else []
+  live tried = nursery.in_sight?.brood.tried else []
   live counts = List.filled_by(101, percent => @tried.count(it => it == percent))
   live tallest = @counts.max() else 0
 
   // The last brood's chart agrees with its sentence, even if the range has changed since.
-  live range = if nursery.is_looking_back and nursery.shown_brood is some(brood) {
+  live range = if nursery.is_looking_back and nursery.in_sight?.brood is some(brood) {
     brood.range
   } else {
     marked
