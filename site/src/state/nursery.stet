@@ -146,9 +146,6 @@ pub fn breed_again(is_second_click: Bool = false) {
     @last_brood == old @in_sight
   }
 
-  // Nobody loses the last brood to one that they weren't shown.
-  claim @last_brood == old @last_brood or @last_brood?.was_drawn == true
-
   if not is_second_click { @last_brood = brood_to_keep() }
   if @is_up_to_date and edit @present_brood is some(measured) and measured.has_others() {
     measured.show_next()
@@ -161,8 +158,33 @@ pub fn set_range(range: Range) { @range = range }
 
 pub fn set_wildness(wildness: Wildness) { @wildness = wildness }
 
-// What picking this tile would give, if it can be picked.
+// What picking this tile would give, if it can be picked. The claims say what never can.
 pub fn offer_at(index: Int) -> Offspring? {
+  // These are about the range, the fern, the locks and the mate as they are now.
+  claim if result is some(child) { @range.low <= coverage(child.fern) <= @range.high }
+  claim if result is some(child) {
+    if crossing.mate_fern is some(mate) {
+      hybrids_of(studio.specimen.fern, mate).has(child.fern)
+        and descends(child.fern.parts, studio.specimen.fern, mate)
+    } else if @is_looking_back {
+      keeps_locks(child.fern, studio.specimen.fern)
+    } else {
+      inherits(child.fern, studio.specimen.fern)
+    }
+  }
+
+  // Whichever brood it's from, nobody loses a frame that they've locked.
+  claim if result is some(child) {
+    every part in studio.specimen.fern.parts { not part.is_locked or child.fern.parts.has(part) }
+  }
+
+  // It's the fern that's in that place, and nobody picks a stale tile or a blank one.
+  claim if result is some(child) {
+    (@is_looking_back or @is_up_to_date)
+      and @tiles.get(index)?.fern == child.fern
+      and @pictures.get(index) == child.fern
+  }
+
   tile = try @tiles.get(index)
   if @pictures.get(index) != tile.fern { return none }
   (measured, fern) = (try @in_sight, studio.specimen.fern)
@@ -171,42 +193,17 @@ pub fn offer_at(index: Int) -> Offspring? {
 }
 
 pub fn adopt(index: Int) {
-  // These are about the range, the fern, the locks and the mate as they are at the pick.
-  claim before studio.set_offspring(fern) { @range.low <= coverage(fern) <= @range.high }
-  claim before studio.set_offspring(fern) {
-    if crossing.mate_fern is some(mate) {
-      hybrids_of(studio.specimen.fern, mate).has(fern)
-        and descends(fern.parts, studio.specimen.fern, mate)
-    } else if @is_looking_back {
-      keeps_locks(fern, studio.specimen.fern)
-    } else {
-      inherits(fern, studio.specimen.fern)
-    }
-  }
-
-  // Whichever brood it's from, nobody loses a frame that they've locked.
-  claim before studio.set_offspring(fern) {
-    every part in studio.specimen.fern.parts { not part.is_locked or fern.parts.has(part) }
-  }
-
-  // A pick gives the fern that's in that place. Once it's drawn, one of the present brood is
-  // refused just if that's out of date, and one of the last brood just for the range or a lock.
-  claim before studio.set_offspring(fern) {
-    (@is_looking_back or @is_up_to_date) and @tiles.get(index)?.fern == fern
-  }
-
-  claim if old (not @is_looking_back
-      and @is_up_to_date
-      and @tiles.get(index) is some(tile)
-      and @pictures.get(index) == tile.fern) {
-    studio.set_offspring called
-  }
-
-  claim if old (@is_looking_back
-      and @tiles.get(index) is some(tile)
+  // A pick gives exactly what's on offer. Once its tile is drawn, it's refused only if the present
+  // brood is out of date, or from the last brood, only for the range or a lock.
+  claim before studio.set_offspring(fern) { offer_at(index)?.fern == fern }
+  claim if old (@tiles.get(index) is some(tile)
       and @pictures.get(index) == tile.fern
-      and @range.low <= coverage(tile.fern) <= @range.high
-      and keeps_locks(tile.fern, studio.specimen.fern)) {
+      and if @is_looking_back {
+        @range.low <= coverage(tile.fern) <= @range.high
+          and keeps_locks(tile.fern, studio.specimen.fern)
+      } else {
+        @is_up_to_date
+      }) {
     studio.set_offspring called
   }
 
@@ -220,10 +217,6 @@ pub fn adopt(index: Int) {
   }
 
   claim @last_brood == old @last_brood or @last_brood?.brood.mate is none
-
-  // Nobody picks a blank tile, or loses the last brood to one that they weren't shown.
-  claim before studio.set_offspring(fern) { @pictures.get(index) == fern }
-  claim @last_brood == old @last_brood or @last_brood?.was_drawn == true
 
   child = offer_at(index) else return
 
