@@ -10,6 +10,7 @@ import ../picture/tally { Exposure }
 import ../rules/fern { Fern }
 import ../views/canvas { show_pixels }
 import ./nursery
+import ./workers
 
 // Whatever comes next may have to wait for this many pictures.
 const most_in_spare_time = 4
@@ -19,11 +20,9 @@ pub type Picture = stone(Side, seed: Int) | stain(Fern, Mineral, Exposure) | chi
 data Job { canvas: HTMLCanvasElement, picture: Picture }
 
 var urgent_count = 0
-var picture_count = 0
 var backlog: List<Job> = []
 
 live has_spare_time = @urgent_count == 0 and not nursery.is_breeding
-live jobs_done = nursery.brood_count + @picture_count
 
 pub fn paint(canvas: HTMLCanvasElement, picture: Picture) {
   @urgent_count += 1
@@ -65,14 +64,14 @@ fn paint_in_worker(canvas: HTMLCanvasElement, picture: Picture) {
   claim show_pixels called
 
   loop {
-    done_before = @jobs_done
+    done_before = workers.jobs_done
     if await worker.run(() => picture.pixels_and_width()) is some((pixels, width)) {
-      @picture_count += 1
+      workers.note_job_done()
       return show_pixels(canvas, pixels, width)
     }
 
-    // A worker couldn't be fetched. Another job's end shows that there's one to be had.
-    await until @jobs_done > done_before
+    // A worker couldn't be fetched.
+    await until workers.jobs_done > done_before
   }
 }
 

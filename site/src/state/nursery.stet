@@ -12,12 +12,12 @@ import ../rules/mutation { Wildness, inherits, keeps_locks }
 import ./crossing
 import ./gesture
 import ./studio
+import ./workers
 
 pub var range = usual_range
 pub var wildness = Wildness.bold
 var seed = new_seed()
 pub var is_breeding = true
-pub var brood_count = 0
 
 // The newest brood, and the one that was last picked from or bred past.
 var present_brood: MeasuredBrood? = none
@@ -65,7 +65,7 @@ task keep_breeding {
   // This lets a slider come to rest.
   await sleep(60ms)
   if await Breeder.breed() is :bred {
-    @brood_count += 1
+    workers.note_job_done()
   } else {
     @present_brood = none
     toasts.show("No {@plural} could be bred. Check your connection.")
