@@ -8,12 +8,13 @@ import ./state/easel
 import ./state/gesture
 import ./state/nursery
 import ./state/studio
+import ./views/brood_panel { BroodPanel }
 import ./views/favorites { Favorites }
 import ./views/frames_panel { FramesPanel }
-import ./views/mutations { Mutations }
 import ./views/overlay { Overlay }
 import ./views/share
 import ./views/shelf { Shelf }
+import ./views/sieve { Sieve }
 import ./views/stage { Stage }
 import ./views/top_bar { TopBar }
 
@@ -41,7 +42,7 @@ view Page() {
     <main>
       <div class="center"><Stage/></div>
       <div class="left"><FramesPanel/><Shelf/></div>
-      <div class="right"><Mutations/><Favorites/></div>
+      <div class="right"><BroodPanel/><Sieve/><Favorites/></div>
     </main>
     <toasts.ToastList/>
     <tooltips.Tooltips/>

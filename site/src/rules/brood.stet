@@ -2,7 +2,7 @@
 import random
 import ./coverage { Percent, coverage }
 import ./fern { Fern }
-import ./hybrid { descends, hybrids_of }
+import ./hybrid { descends, hybrids_of, numbers_from_mate }
 import ./mutation { Wildness, inherits, keeps_locks, mutate }
 
 part proofs/brood
@@ -21,6 +21,11 @@ pub data Range { low: Percent, high: Percent }
 pub const usual_range = Range { low: 20, high: 80 }
 
 pub data Offspring { fern: Fern, coverage: Percent }
+
+pub table Kind | label: Str {
+  mutation     | "Mutation"
+  hybrid       | "Hybrid"
+}
 
 // The offspring are hybrids if there's a mate, and otherwise mutations. `tried` has the coverage of
 // every fern that was measured, whether or not it's offered.
@@ -141,6 +146,15 @@ pub spec fn those_in_range(ferns: [Fern], range: Range) -> [Fern] {
   ferns.filter(fern => range.low <= coverage(fern) <= range.high)
 }
 
+pub fn Brood.kind(self) -> Kind {
+  if @mate is none { :mutation } else { :hybrid }
+}
+
+// The numbers of an offspring's frames that only the mate has.
+pub fn Brood.marks_of(self, child: Offspring) -> List<Int> {
+  if @kind() == :hybrid { numbers_from_mate(child.fern, @parent) } else { [] }
+}
+
 // Breeding takes a moment, and the fern, its locks, the mate or the range may have changed
 // meanwhile.
 pub fn Brood.is_for(self, fern: Fern, mate: Fern?, range: Range) -> Bool {
@@ -226,8 +240,17 @@ pub fn MeasuredBrood.offers(self, fern: Fern, mate: Fern?, range: Range) -> List
   if @brood.is_for(fern, mate, range) { @tiles() } else { [] }
 }
 
+pub type Obstacle = range | lock
+
 // An earlier brood was bred for another fern, so each of its own has to pass the range and the
 // locks as they are now.
+pub fn Offspring.obstacles(self, fern: Fern, range: Range) -> List<Obstacle> {
+  var found = List<Obstacle>()
+  if not range.has(@coverage) { found.push(:range) }
+  if not keeps_locks(@fern, fern) { found.push(:lock) }
+  found
+}
+
 pub fn MeasuredBrood.offer_again(self, index: Int, fern: Fern, range: Range) -> Offspring? {
   claim result is none or result == @tiles().get(index)
   claim if @tiles().get(index) is some(child) {
@@ -238,5 +261,5 @@ pub fn MeasuredBrood.offer_again(self, index: Int, fern: Fern, range: Range) -> 
   }
 
   child = try @tiles().get(index)
-  if range.has(child.coverage) and keeps_locks(child.fern, fern) { child } else { none }
+  if child.obstacles(fern, range).is_empty() { child } else { none }
 }

@@ -4,7 +4,7 @@ import worker
 import widgets/toasts
 import ../engine
 import ../jobs { Breeder }
-import ../rules/brood { MeasuredBrood, Offspring, Range, start_after, usual_range }
+import ../rules/brood { MeasuredBrood, Obstacle, Offspring, Range, start_after, usual_range }
 import ../rules/coverage { coverage }
 import ../rules/fern { Fern }
 import ../rules/hybrid { descends, hybrids_of }
@@ -51,6 +51,13 @@ pub live tiles = @in_sight?.tiles() else []
 
 // What's in sight is only there until the next brood is ready.
 pub live is_stale = not @is_looking_back and not @is_up_to_date
+
+// Why some of the last brood can't be picked, while it's being looked at.
+pub live obstacles: List<Obstacle> = if @is_looking_back {
+  @tiles.flat_map(child => child.obstacles(studio.specimen.fern, @range))
+} else {
+  []
+}
 
 // Whatever sets the last brood, it's one that was drawn.
 tested claim @last_brood?.was_drawn != false
