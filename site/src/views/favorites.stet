@@ -1,7 +1,7 @@
 import icons { Icon }
 import ../state/cabinet
 import ../state/studio
-import ./chip { Chip }
+import ./chip { FavoriteChip }
 
 pub view FavoriteButton() {
   <button
@@ -27,7 +27,7 @@ pub view Favorites() {
           data-tip={specimen.latin_name()}
           on.click={studio.set_specimen(specimen)}
         >
-          <Chip specimen={specimen} can_wait={true}/>
+          <FavoriteChip specimen={specimen}/>
         </button>
       }
     </div>

@@ -5,7 +5,7 @@ import ../picture/specimen { Specimen }
 import ../rules/starters { Starter }
 import ../state/cabinet
 import ../state/crossing { Mate }
-import ./chip { Chip }
+import ./chip { Chip, FavoriteChip }
 
 pub view CrossButton() {
   var is_choosing = false
@@ -35,7 +35,9 @@ view Chooser(on.choose: Mate, on.close) {
     <div class="chips">
       for starter in Starter.all {
         mate = Mate { name: starter.label, specimen: Specimen { fern: starter.fern() } }
-        <Candidate mate={mate} can_wait={false} on.choose={on.choose(mate)}/>
+        <Candidate name={mate.name} on.choose={on.choose(mate)}>
+          <Chip specimen={mate.specimen}/>
+        </Candidate>
       }
     </div>
     <h3>"Favorites"</h3>
@@ -45,16 +47,18 @@ view Chooser(on.choose: Mate, on.close) {
     <div class="chips">
       for specimen in cabinet.favorites key specimen {
         mate = Mate { name: specimen.latin_name(), specimen }
-        <Candidate mate={mate} can_wait={true} on.choose={on.choose(mate)}/>
+        <Candidate name={mate.name} on.choose={on.choose(mate)}>
+          <FavoriteChip specimen={specimen}/>
+        </Candidate>
       }
     </div>
   </dialog.Dialog>
 }
 
-view Candidate(mate: Mate, can_wait: Bool, on.choose) {
+view Candidate(name: Str, children: view(), on.choose) {
   <button class="plain tile candidate" on.click={on.choose()}>
-    <Chip specimen={mate.specimen} can_wait={can_wait}/>
-    <small>{mate.name}</small>
+    children()
+    <small>{name}</small>
   </button>
 }
 
