@@ -41,9 +41,8 @@ pub data Brood {
   }
 
 // A brood whose percents are known to be its offspring's own. Only plain data can come out of Wasm,
-// and a `where` on Brood would measure each fern again, so this is what the page keeps. Nine
-// at a time are on the tiles, beginning with the one at `start`, and it notes when they're all
-// drawn.
+// and a `where` on Brood would measure each fern again, so this is what the page keeps. Nine at
+// a time are on the tiles, from the one at `start`, and it notes when those have all been drawn.
 pub type MeasuredBrood {
   pub readonly brood: Brood,
   pub readonly start: Size = 0,

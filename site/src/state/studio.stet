@@ -25,7 +25,6 @@ pub live settled = @version.specimen
 pub var last_shaped: Fern? = none
 
 var last_selected = 1
-
 var history = History<Version>.new()
 
 pub live selected = min(@last_selected, @settled.fern.parts.size - 1)
@@ -40,6 +39,7 @@ pub live can_redo = @history.can_redo()
 task keep_saved {
   restart on @version
 
+  // With nothing to undo, the stone has what the page opened with.
   source: Source = if @version.is_link { :link } else if @can_undo { :change } else { :opening }
   saving.save(OnStone { specimen: @settled, source })
 }
