@@ -1,5 +1,5 @@
 import test_tabs { css, wait }
-import ./driving { open_page, stain, stain_samples }
+import ./driving { cross_with, offered, open_page, press, stain, stain_samples }
 
 with test_tabs
 
@@ -10,6 +10,22 @@ test "the page opens on a fern in pale, warm stone" {
   expect stone.a == 255 and stone.r > stone.g > stone.b > 100
   expect tab.color_at(stain, 50.0, 50.0).a == 0
   expect stain_samples(tab).any(opacity => opacity > 180)
+}
+
+test "README.md's example goes from a first visit to a saved slab" {
+  set_time_limit(120s)
+  tab = open_page()
+  expect offered(tab).size == 9
+  press(tab, ["Lock frame 1"])
+  cross_with(tab, "Crozier")
+  expect offered(tab).size == 5
+  tab.click(css(".offer span", text: "72%"))
+  expect tab.is_visible("Your fern is 72% solid.")
+  press(tab, ["Iron", "Split the slab"])
+  tab.type("Label", "My first fern")
+  tab.click("Save picture")
+  wait(1s)
+  expect tab.downloads().map(file => file.name) == ["My first fern.png"]
 }
 
 test "choosing a starter, even twice, is one step to undo and redo" {
